@@ -1,0 +1,36 @@
+fn read(fields: Str) -> Event {
+  json.decode_strict<Event>(`{"date":"2027-01-04",` + fields + "}")
+}
+
+const ann = `{"role":"author","person":"Ann"}`
+const ravi = `{"role":"reviewer","person":"Ravi"}`
+const eve = `{"role":"editor","person":"Eve"}`
+
+test "an event is read from JSON" {
+  event = read(`"kind":{"decision":"revise"},"text":"Nearly.","by":` + eve)
+  expect event.kind == :decision(:revise) and event.text == "Nearly."
+  expect event.by == Party { role: :editor, person: "Eve" } and event.to is none
+}
+
+test "an event whose roles don't fit its kind is refused" {
+  fields = each(
+    `"kind":"report","by":` + eve,
+    `"kind":"invitation","by":` + eve,
+    `"kind":"assignment","by":` + ann + `,"to":` + eve,
+    `"kind":"comment","by":` + ravi + `,"to":` + ann,
+    `"kind":"comment","by":` + ann + `,"to":` + ravi,
+    `"kind":"recusal","by":` + eve + `,"to":` + ravi,
+  )
+  expect read(fields) fails json.Error { .. }
+}
+
+test "a person needs an identifier" {
+  expect read(`"kind":"recusal","by":{"role":"editor","person":""}`) fails json.Error { .. }
+}
+
+test "an event involves a person only in the role that it gives them" {
+  event = read(`"kind":"invitation","by":` + eve + `,"to":` + ravi)
+  expect event.involves(Party { role: :editor, person: "Eve" })
+  expect event.involves(Party { role: :reviewer, person: "Ravi" })
+  expect not event.involves(Party { role: :author, person: "Ravi" })
+}
