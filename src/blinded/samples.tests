@@ -1,0 +1,46 @@
+// Short ways to write events in tests.
+import time
+import ./events { Event, Kind, Party, Person }
+
+pub fn author(person: Person) -> Party { Party { role: :author, person } }
+pub fn reviewer(person: Person) -> Party { Party { role: :reviewer, person } }
+pub fn editor(person: Person) -> Party { Party { role: :editor, person } }
+
+pub const day = time.Date { year: 2027, month: 1, day: 4 }
+
+pub fn did(by: Party, kind: Kind, text: Str = "") -> Event { Event { date: day, kind, by, text } }
+
+pub fn sent(by: Party, kind: Kind, to: Party, text: Str = "") -> Event {
+  Event { date: day, kind, by, to, text }
+}
+
+// The tests tell events apart by their texts.
+pub fn texts(history: [Event]) -> Text { history.map(event => event.text).join(" ") }
+
+pub const ann = author("Ann")
+pub const abe = author("Abe")
+pub const eve = editor("Eve")
+pub const ed = editor("Ed")
+pub const ravi = reviewer("Ravi")
+pub const rosa = reviewer("Rosa")
+pub const ruth = reviewer("Ruth")
+
+// Ruth declines, and Rosa reports before Ravi, who was invited before her.
+pub const first_round: List<Event> = [
+  did(ann, :submission, "paper"),
+  sent(ann, :coauthor, abe, "add-abe"),
+  sent(eve, :assignment, ed, "assign-ed"),
+  sent(ed, :invitation, ruth, "ask-ruth"),
+  sent(ed, :invitation, ravi, "ask-ravi"),
+  sent(ed, :invitation, rosa, "ask-rosa"),
+  did(ruth, :decline, "ruth-no"),
+  did(ravi, :acceptance, "ravi-yes"),
+  did(rosa, :acceptance, "rosa-yes"),
+  did(rosa, :report, "rosa-report"),
+  did(rosa, :comment, "rosa-aside"),
+  sent(ed, :comment, ravi, "nudge-ravi"),
+  did(ravi, :report, "ravi-report"),
+  did(ed, :comment, "ed-aside"),
+  did(ed, :decision(:revise), "verdict"),
+  did(abe, :revision, "second-draft"),
+]

@@ -1,0 +1,42 @@
+// Works out from the history what a person is to the submission. A caller only says who is asking,
+// so it can't claim a role for them or forget that they've recused.
+import ./events { Event, Party, Person, Role }
+
+internal data Viewer { party: Party, is_recused: Bool }
+
+// Returns none if no event names the person. The first one that does fixes their role, so a later
+// mistake, such as inviting an author to review, can't move them across the blind.
+internal fn Viewer.find(history: [Event], person: Person) -> Viewer? {
+  first = try history.find_where(event => role_in(event, person) is not none)
+  party = Party { role: try role_in(history[first], person), person }
+  Viewer { party, is_recused: history.any(event => recuses(event, party)) }
+}
+
+internal fn role_in(event: Event, person: Person) -> Role? {
+  if event.by.person == person { return event.by.role }
+  if event.to is some(to) and to.person == person { to.role } else { none }
+}
+
+// A recusal counts in whichever role it was recorded. Becoming an author is a conflict of interest
+// too, for someone who has been on the other side of the review.
+internal fn recuses(event: Event, party: Party) -> Bool {
+  steps_aside = event.kind == :recusal and event.by.person == party.person
+  is_author = event.involves(Party { role: :author, person: party.person })
+  steps_aside or (is_author and party.role != :author)
+}
+
+// A recused person keeps what they did or were sent, and then the event that recused them. Keeping
+// all that they once could see would let them go on to read the reports that they hadn't opened.
+internal fn kept_after_recusal(history: [Event], party: Party) -> List<Event> {
+  var kept = List<Event>()
+  for event in history {
+    if recuses(event, party) {
+      kept.push(event)
+      break
+    }
+
+    if event.involves(party) { kept.push(event) }
+  }
+
+  kept
+}
