@@ -1,0 +1,53 @@
+// What a journal chooses to show. No choice here can reveal an author's name to a reviewer, a
+// reviewer's name to an author, or a private comment to a third person.
+import json { Json }
+import ./events { Event, Party }
+
+pub type Timing = hidden | after_decision | at_once
+
+pub data Policy {
+  // This covers the replies to invitations too.
+  invitations_to_authors: Timing = :hidden,
+  reports_to_authors: Timing = :after_decision,
+  reports_to_other_reviewers: Timing = :after_decision,
+  // If this is false, reviewers get nothing `after_decision` either, as that would betray one.
+  reviewers_see_decisions: Bool = true,
+  editors_are_named: Bool = true,
+}
+
+pub Policy is Json
+
+// When a viewer is shown an event. A reviewer is engaged from accepting an invitation until they
+// decline one, and other viewers always are.
+internal type Access =
+  | denied
+  | direct         // at once
+  | when_engaged   // as soon as the viewer is engaged
+  | after_release  // as soon as the viewer is shown a later decision
+
+// This looks at one event alone, so that no hidden event can affect another's access.
+internal fn Policy.access(self, viewer: Party, event: Event) -> Access {
+  if viewer.role == :editor or event.involves(viewer) { return :direct }
+
+  is_author = viewer.role == :author
+  timing: Timing = match event.kind {
+    // Someone who is invited needs the paper in order to answer.
+    :submission => return :direct
+    :revision => :at_once
+    :coauthor => if is_author { :at_once } else { :hidden }
+    :invitation | :acceptance | :decline => if is_author {
+      @invitations_to_authors
+    } else {
+      :hidden
+    }
+    :report => if is_author { @reports_to_authors } else { @reports_to_other_reviewers }
+    :decision(_) => if is_author or @reviewers_see_decisions { :at_once } else { :hidden }
+    :assignment | :comment | :recusal => :hidden
+  }
+
+  match timing {
+    :hidden => :denied
+    :after_decision => :after_release
+    :at_once => :when_engaged
+  }
+}
