@@ -1,0 +1,71 @@
+// Numbers a viewer's events, and replaces the names that they may not know. This module is given
+// only the visible events, so it has nothing hidden that it could count.
+import json { Json }
+import time
+import ./events { Event, Kind, Party, Person, Role }
+import ./policies { Policy }
+import ./viewers { Viewer }
+
+// A role's stand-ins count from 1, in the order in which this viewer first sees them. So one
+// viewer's "Reviewer 1" may be another's "Reviewer 2".
+pub type Name = you | real(Person) | stand_in(Int)
+
+pub data Mention { role: Role, name: Name }
+
+// An event as one viewer sees it. Each viewer's entries are numbered from 1, with no gaps.
+pub data Entry { number: Int, date: time.Date, kind: Kind, by: Mention, to: Mention?, text: Text }
+
+pub Entry is Json
+
+internal fn knows_names(viewer: Viewer, role: Role, policy: Policy) -> Bool {
+  if viewer.is_recused { return false }
+  if viewer.party.role == :editor { return true }
+  match role {
+    :author => viewer.party.role == :author
+    :reviewer => false
+    :editor => policy.editors_are_named
+  }
+}
+
+internal fn blind(visible: [Event], policy: Policy, viewer: Viewer) -> List<Entry> {
+  var cast = Cast {}, entries = List<Entry>()
+  for at, event in visible {
+    by = cast.mention(event.by, policy, viewer)
+    to = if event.to is some(party) { cast.mention(party, policy, viewer) } else { none }
+    entries.push(Entry {
+      number: at + 1,
+      date: event.date,
+      kind: event.kind,
+      by,
+      to,
+      text: event.text,
+    })
+  }
+
+  entries
+}
+
+// The people who have been given stand-ins so far, in order. Someone with two roles is in two sets,
+// so nothing links their stand-ins.
+type Cast { authors: Set<Text> = Set(), reviewers: Set<Text> = Set(), editors: Set<Text> = Set() }
+
+fn Cast.mention(edit self, party: Party, policy: Policy, viewer: Viewer) -> Mention {
+  role = party.role
+  if party == viewer.party { return Mention { role, name: :you } }
+  if knows_names(viewer, role, policy) { return Mention { role, name: :real(party.person) } }
+
+  number = match role {
+    :author => enroll(edit @authors, party.person)
+    :reviewer => enroll(edit @reviewers, party.person)
+    :editor => enroll(edit @editors, party.person)
+  }
+
+  Mention { role, name: :stand_in(number) }
+}
+
+// Returns the person's number in the set, adding them if they're new.
+fn enroll(edit people: Set<Text>, person: Str) -> Int {
+  if people.position(person) is some(at) { return at + 1 }
+  people.add(person)
+  people.size
+}
