@@ -1,0 +1,58 @@
+import ./samples { ann, did, ed, first_round, ravi, rosa }
+
+const policy = Policy {}
+
+fn outline(shown: Page) -> Text {
+  shown.entries.map(entry => "{entry.number}:{entry.text}").join(" ")
+}
+
+test "numbers, totals and markers count only the viewer's own entries" {
+  first = page(first_round, policy, "Ann", size: 4)
+  expect outline(first) == "1:paper 2:add-abe 3:rosa-report 4:ravi-report"
+  expect first.total == 6 and first.has_more and "{first.next}" == "after-4"
+
+  second = page(first_round, policy, "Ann", first.next, 4)
+  expect outline(second) == "5:verdict 6:second-draft"
+  expect second.total == 6 and not second.has_more
+}
+
+test "a full page doesn't say that there's more when only hidden events follow" {
+  expect not page(first_round[..14], policy, "Ann", size: 2).has_more
+}
+
+test "the last page's marker finds what has been released since" {
+  saved = page(first_round[..13], policy, "Ann").next
+  expect page(first_round[..14], policy, "Ann", saved).entries.is_empty()
+  expect outline(page(first_round[..15], policy, "Ann", saved))
+    == "3:rosa-report 4:ravi-report 5:verdict"
+}
+
+test "a marker saved before a recusal is refused after it" {
+  party = each(ann, ed, ravi)
+  saved = page(first_round, policy, party.person, size: each(1, 3, 99)).next
+  history = first_round + [did(party, :recusal)]
+  expect page(history, policy, party.person, saved) fails :stale_marker
+}
+
+test "a recused person can page through what they keep" {
+  history = first_round + [did(ravi, :recusal, "conflict"), did(rosa, :report, "later")]
+  first = page(history, policy, "Ravi", size: 4)
+  expect first.is_recused and first.total == 5
+  expect outline(page(history, policy, "Ravi", first.next)) == "5:conflict"
+}
+
+test "someone else's marker shows only the viewer's own entries, or is refused" {
+  expect outline(page(first_round, policy, "Ann", page(first_round, policy, "Ed", size: 5).next))
+    == "6:second-draft"
+  expect page(first_round, policy, "Ann", page(first_round, policy, "Ed").next) fails :stale_marker
+}
+
+test "an outsider can't tell a history from an empty one" {
+  marker = Marker { entries_read: each(0, 99), is_recused: false }
+  expect page(first_round[..each(0, 16)], policy, "Zed", marker) fails :not_a_participant
+}
+
+test "the largest page size is just the rest of the view" {
+  marker = Marker { entries_read: 5, is_recused: false }
+  expect outline(page(first_round, policy, "Ann", marker, Int.max_value())) == "6:second-draft"
+}
