@@ -22,9 +22,15 @@ pub data Page {
 
 pub Page is Json
 
-pub table Refusal   | message: Str {
-  not_a_participant | "that person has no part in this submission"
-  stale_marker      | "that marker doesn't fit this person's view, so start again without it"
+pub type Refusal = not_a_participant | stale_marker
+
+pub Refusal is Shown {
+  fn text(self) -> LogLine {
+    match self {
+      :not_a_participant => "that person has no part in this submission"
+      :stale_marker => "that marker doesn't fit this person's view, so start again without it"
+    }
+  }
 }
 
 // Returns up to `size` of the person's entries, from the start or after a marker. The history is
