@@ -1,0 +1,215 @@
+// Compares `page` with a slow model of the rules on generated histories, and checks that changing
+// what a viewer may not see changes nothing that they get. The model calls none of the library.
+import time
+import ./entries { Entry, Mention }
+import ./events { Event, Kind, Party, Role }
+import ./markers { Marker }
+import ./policies { Policy, Timing }
+import ./samples { day }
+import ./views { Page, Refusal, page }
+
+// Each role has two people of its own. Sam turns up in any role, to make conflicts of interest.
+type Who = first | second | sam
+
+// A step's roles are used only where its kind leaves a choice.
+data Step { kind: Kind, by: Who, by_role: Role, to: Who, to_role: Role? }
+
+const people: List<Text> = [
+  "first author", "second author", "first reviewer", "second reviewer", "first editor", "Sam",
+]
+
+fn cast(who: Who, role: Role) -> Party {
+  Party { role, person: if who == :sam { "Sam" } else { "{who.name} {role.name}" } }
+}
+
+fn history_of(steps: [Step]) -> List<Event> {
+  var history = List<Event>()
+  for at, step in steps {
+    roles: (Role, Role?) = match step.kind {
+      :submission | :revision => (:author, none)
+      :coauthor => (:author, :author)
+      :assignment => (:editor, :editor)
+      :invitation => (:editor, :reviewer)
+      :acceptance | :decline | :report => (:reviewer, none)
+      :comment => (step.by_role, if step.by_role == :editor { step.to_role } else { none })
+      :decision(_) => (:editor, none)
+      :recusal => (step.by_role, none)
+    }
+
+    to = roles.1.map(role => cast(step.to, role))
+    date = day.plus_days(at) else panic("a generated history is short")
+    history.push(Event { date, kind: step.kind, by: cast(step.by, roles.0), to, text: "#{at}" })
+  }
+
+  history
+}
+
+fn parties(event: Event) -> List<Party> {
+  if event.to is some(to) { [event.by, to] } else { [event.by] }
+}
+
+// A viewer, and the positions in the history of what they see, in the order that they see it.
+data Sight { me: Party, is_recused: Bool, positions: List<Int> }
+
+fn model_sight(history: [Event], policy: Policy, person: Str) -> Sight? {
+  everyone = history.flat_map(parties)
+  me = try everyone.first_where(party => party.person == person)
+  all = List.filled_by(history.size, at => at)
+  recusal = history.find_where(event => {
+    joins_authors = parties(event).any(party => party.person == person and party.role == :author)
+    (event.kind == :recusal and event.by.person == person) or (joins_authors and me.role != :author)
+  })
+
+  if recusal is some(end) {
+    own = all[..end].filter(at => parties(history[at]).has(me))
+    return Sight { me, is_recused: true, positions: own + [end] }
+  }
+
+  timed = all.filter_map(at => model_time(history, policy, me, at).map(time => (time, at)))
+  Sight { me, is_recused: false, positions: timed.sorted().map(pair => pair.1) }
+}
+
+// Returns a key that sorts an event by when it's shown, or none if it isn't. The key is the
+// position of the event that reveals it, whether it was held back, and the position of its release.
+fn model_time(history: [Event], policy: Policy, me: Party, at: Int) -> (Int, Bool, Int)? {
+  event = history[at]
+  if me.role == :editor or parties(event).has(me) or event.kind == :submission {
+    return (at, false, at)
+  }
+
+  var release = at
+  match model_timing(policy, me.role, event.kind) {
+    :hidden => return none
+    :at_once => {}
+    :after_decision => {
+      if me.role == :reviewer and not policy.reviewers_see_decisions { return none }
+      release += try history[at..].find_where(later => later.kind is :decision(_))
+    }
+  }
+
+  for now in release..history.size {
+    reply = history[..now + 1].last_where(e => e.by == me and e.kind is :acceptance | :decline)
+    if me.role == :author or reply?.kind == :acceptance { return (now, true, release) }
+  }
+
+  none
+}
+
+fn model_timing(policy: Policy, role: Role, kind: Kind) -> Timing {
+  match (role, kind) {
+    (_, :revision) | (:author, :coauthor | :decision(_)) => :at_once
+    (:author, :invitation | :acceptance | :decline) => policy.invitations_to_authors
+    (:author, :report) => policy.reports_to_authors
+    (:reviewer, :report) => policy.reports_to_other_reviewers
+    (:reviewer, :decision(_)) if policy.reviewers_see_decisions => :at_once
+    else => :hidden
+  }
+}
+
+fn model_is_named(sight: Sight, policy: Policy, role: Role) -> Bool {
+  by_role = sight.me.role == :editor or (sight.me.role, role) == (:author, :author)
+  not sight.is_recused and (by_role or (role == :editor and policy.editors_are_named))
+}
+
+fn model_mention(sight: Sight, policy: Policy, seen: [Party], party: Party) -> Mention {
+  role = party.role
+  if party == sight.me { return Mention { role, name: :you } }
+  if model_is_named(sight, policy, role) { return Mention { role, name: :real(party.person) } }
+  first = seen.find(party) else panic("the party is in a visible event")
+  earlier = Set.of(seen[..first].filter(other => other.role == role and other != sight.me))
+  Mention { role, name: :stand_in(earlier.size + 1) }
+}
+
+fn model_entries(history: [Event], policy: Policy, sight: Sight) -> List<Entry> {
+  seen = sight.positions.flat_map(at => parties(history[at]))
+  List.filled_by(sight.positions.size, index => {
+    event = history[sight.positions[index]]
+    Entry {
+      number: index + 1,
+      date: event.date,
+      kind: event.kind,
+      by: model_mention(sight, policy, seen, event.by),
+      to: event.to.map(to => model_mention(sight, policy, seen, to)),
+      text: event.text,
+    }
+  })
+}
+
+type Answer = shown(Page) | refused(Refusal)
+
+fn ask(history: [Event], policy: Policy, person: Text, after: Marker?, size: Int) -> Answer {
+  :shown(page(history, policy, person, after, size) catch refusal { return :refused(refusal) })
+}
+
+type SmallSize = Int where 1 <= it <= 4
+
+// A generated list is often short, so each history is made of three.
+data World { early: List<Step>, middle: List<Step>, late: List<Step> }
+
+fn World.history(self) -> List<Event> { history_of(@early + @middle + @late) }
+
+test "the pages add up to the model's view" (world: World, policy: Policy, size: SmallSize) {
+  history = world.history()
+  for person in people {
+    sight = model_sight(history, policy, person) else {
+      expect page(history, policy, person) fails :not_a_participant
+      continue
+    }
+
+    var entries = List<Entry>(), marker: Marker? = none
+    loop {
+      next = page(history, policy, person, marker, size)
+      expect next.total == sight.positions.size
+      expect next.role == sight.me.role and next.is_recused == sight.is_recused
+      entries.extend(next.entries)
+      if not next.has_more { break }
+      expect next.entries.size == size
+      marker = Marker.parse("{next.next}")
+    }
+
+    expect entries == model_entries(history, policy, sight)
+  }
+}
+
+test "dropping every hidden event and renaming every hidden person changes no answer" (
+  world: World,
+  policy: Policy,
+  after: (SmallSize, Bool)?,
+  size: SmallSize,
+) {
+  history = world.history()
+  marker = after.map(((entries_read, is_recused)) => Marker { entries_read, is_recused })
+  for person in people {
+    var other = List<Event>()
+    if model_sight(history, policy, person) is some(sight) {
+      for at in sight.positions.sorted() {
+        event = history[at]
+        to = event.to.map(party => disguised(party, sight, policy))
+        other.push(Event { ..event, by: disguised(event.by, sight, policy), to })
+      }
+    }
+
+    expect ask(other, policy, person, marker, size) == ask(history, policy, person, marker, size)
+    expect ask(other, policy, person, none, 999) == ask(history, policy, person, none, 999)
+  }
+}
+
+// The new name depends on the role, so this also hides that one person has two.
+fn disguised(party: Party, sight: Sight, policy: Policy) -> Party {
+  if party.person == sight.me.person or model_is_named(sight, policy, party.role) { return party }
+  Party { ..party, person: "another {party.role.name} than {party.person}" }
+}
+
+test "a saved marker continues the same view, until a recusal" (world: World, policy: Policy) {
+  history = world.history()
+  for person in people {
+    before = page(history[..world.early.size], policy, person, size: 999) catch _ { continue }
+    now = page(history, policy, person, size: 999)
+    if before.is_recused { expect now == before }
+    if now.is_recused == before.is_recused {
+      expect before.entries + page(history, policy, person, before.next, 999).entries == now.entries
+    } else {
+      expect page(history, policy, person, before.next) fails :stale_marker
+    }
+  }
+}
