@@ -1,6 +1,6 @@
 // Compares `page` with a slow model of the rules on generated histories, and checks that changing
 // what a viewer may not see changes nothing that they get. The model calls none of the library.
-import time
+import random
 import ./entries { Entry, Mention }
 import ./events { Event, Kind, Party, Role }
 import ./markers { Marker }
@@ -143,10 +143,38 @@ fn ask(history: [Event], policy: Policy, person: Text, after: Marker?, size: Int
 
 type SmallSize = Int where 1 <= it <= 4
 
-// A generated list is often short, so each history is made of three.
-data World { early: List<Step>, middle: List<Step>, late: List<Step> }
+// Generated lists are short, and seldom hold an acceptance, a report and a decision in the right
+// order. So a world has a busy stretch between two of them, drawn from a seed.
+data World { early: List<Step>, seed: u64, busy_steps: BusySteps, late: List<Step> }
 
-fn World.history(self) -> List<Event> { history_of(@early + @middle + @late) }
+type BusySteps = Int where 0 <= it <= 40
+
+const busy_kinds: List<Kind> = [
+  :invitation,
+  :acceptance,
+  :acceptance,
+  :decline,
+  :report,
+  :report,
+  :comment,
+  :revision,
+  :decision(:revise),
+]
+
+fn World.history(self) -> List<Event> {
+  var rng = random.new(@seed), busy = List<Step>()
+  for _ in 0..@busy_steps {
+    busy.push(Step {
+      kind: busy_kinds[rng.below(busy_kinds.size)],
+      by: Who.all[rng.below(3)],
+      by_role: Role.all[rng.below(3)],
+      to: Who.all[rng.below(3)],
+      to_role: Role.all.get(rng.below(4)),
+    })
+  }
+
+  history_of(@early + busy + @late)
+}
 
 test "the pages add up to the model's view" (world: World, policy: Policy, size: SmallSize) {
   history = world.history()
@@ -203,7 +231,15 @@ fn disguised(party: Party, sight: Sight, policy: Policy) -> Party {
 test "a saved marker continues the same view, until a recusal" (world: World, policy: Policy) {
   history = world.history()
   for person in people {
-    before = page(history[..world.early.size], policy, person, size: 999) catch _ { continue }
+    before = page(
+      history[..world.early.size + world.busy_steps / 2],
+      policy,
+      person,
+      size: 999,
+    ) catch _ {
+      continue
+    }
+
     now = page(history, policy, person, size: 999)
     if before.is_recused { expect now == before }
     if now.is_recused == before.is_recused {
