@@ -27,6 +27,22 @@ internal type Access =
 
 // This looks at one event alone, so that no hidden event can affect another's access.
 internal fn Policy.access(self, viewer: Party, event: Event) -> Access {
+  spec is_bystander = viewer.role != :editor and event.by != viewer and event.to != viewer
+
+  // Under any policy, private comments and recusals stay between those involved and the editors.
+  claim if is_bystander and event.kind is :comment | :recusal { result == :denied }
+
+  // Nobody gets another person's report sooner than the policy says.
+  claim if is_bystander and event.kind == :report {
+    match if viewer.role == :author { @reports_to_authors } else { @reports_to_other_reviewers } {
+      :hidden => result == :denied
+      :after_decision => result == :after_release
+      :at_once => result == :when_engaged
+    }
+  }
+
+  claim if not is_bystander { result == :direct }
+
   if viewer.role == :editor or event.involves(viewer) { return :direct }
 
   is_author = viewer.role == :author

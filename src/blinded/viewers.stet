@@ -28,8 +28,13 @@ internal fn recuses(event: Event, party: Party) -> Bool {
 // A recused person keeps what they did or were sent, and then the event that recused them. Keeping
 // all that they once could see would let them go on to read the reports that they hadn't opened.
 internal fn kept_after_recusal(history: [Event], party: Party) -> List<Event> {
+  claim result == kept_events(history, party)
+
   var kept = List<Event>()
-  for event in history {
+  for at, event in history {
+    invariant kept == history[..at].filter(earlier => earlier.involves(party))
+    invariant every i in 0..at { not recuses(history[i], party) }
+
     if recuses(event, party) {
       kept.push(event)
       break
@@ -39,4 +44,11 @@ internal fn kept_after_recusal(history: [Event], party: Party) -> List<Event> {
   }
 
   kept
+}
+
+internal spec fn kept_events(history: [Event], party: Party) -> [Event] {
+  match history.find_where(event => recuses(event, party)) {
+    some(end) => history[..end].filter(event => event.involves(party)) + [history[end]]
+    none => history.filter(event => event.involves(party))
+  }
 }
