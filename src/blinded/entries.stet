@@ -1,5 +1,7 @@
 // Numbers a viewer's events, and replaces the names that they may not know. This module is given
 // only the visible events, so it has nothing hidden that it could count.
+part proofs/entries
+
 import json { Json }
 import time
 import ./events { Event, Kind, Party, Person, Role }
@@ -18,6 +20,9 @@ pub data Entry { number: Int, date: time.Date, kind: Kind, by: Mention, to: Ment
 pub Entry is Json
 
 internal fn knows_names(viewer: Viewer, role: Role, policy: Policy) -> Bool {
+  claim if viewer.party.role == :author and role == :reviewer { not result }
+  claim if viewer.party.role == :reviewer and role != :editor { not result }
+
   if viewer.is_recused { return false }
   if viewer.party.role == :editor { return true }
   match role {
@@ -28,8 +33,17 @@ internal fn knows_names(viewer: Viewer, role: Role, policy: Policy) -> Bool {
 }
 
 internal fn blind(visible: [Event], policy: Policy, viewer: Viewer) -> List<Entry> {
+  claim result.size == visible.size
+  claim every at, entry in result { is_entry_for(entry, visible, at, policy, viewer) }
+
   var cast = Cast {}, entries = List<Entry>()
   for at, event in visible {
+    invariant entries.size == at
+    invariant every i, entry in entries { is_entry_for(entry, visible, i, policy, viewer) }
+    invariant every role: Role {
+      cast.people(role) == strangers(visible[..at], role, policy, viewer)
+    }
+
     by = cast.mention(event.by, policy, viewer)
     to = if event.to is some(party) { cast.mention(party, policy, viewer) } else { none }
     entries.push(Entry {
@@ -50,6 +64,12 @@ internal fn blind(visible: [Event], policy: Policy, viewer: Viewer) -> List<Entr
 type Cast { authors: Set<Text> = Set(), reviewers: Set<Text> = Set(), editors: Set<Text> = Set() }
 
 fn Cast.mention(edit self, party: Party, policy: Policy, viewer: Viewer) -> Mention {
+  claim every role: Role {
+    @people(role) == meet((old self).people(role), role, party, policy, viewer)
+  }
+
+  claim is_mention_of(result, party, @people(party.role), policy, viewer)
+
   role = party.role
   if party == viewer.party { return Mention { role, name: :you } }
   if knows_names(viewer, role, policy) { return Mention { role, name: :real(party.person) } }
@@ -65,6 +85,15 @@ fn Cast.mention(edit self, party: Party, policy: Policy, viewer: Viewer) -> Ment
 
 // Returns the person's number in the set, adding them if they're new.
 fn enroll(edit people: Set<Text>, person: Str) -> Int {
+  claim people.keys()
+    == if (old people).keys().has(person) {
+      (old people).keys()
+    } else {
+      (old people).keys() + [person]
+    }
+
+  claim people.keys().find(person) == result - 1
+
   if people.position(person) is some(at) { return at + 1 }
   people.add(person)
   people.size
