@@ -7,6 +7,20 @@ internal data Viewer { party: Party, is_recused: Bool }
 // Returns none if no event names the person. The first one that does fixes their role, so a later
 // mistake, such as inviting an author to review, can't move them across the blind.
 internal fn Viewer.find(history: [Event], person: Person) -> Viewer? {
+  claim (result is none)
+    == every event in history { event.by.person != person and event.to?.person != person }
+  claim if result is some(viewer) {
+    viewer.party.person == person and history.any(event => event.involves(viewer.party))
+  }
+
+  // No recusal is missed, and nobody who is named as an author goes on to see the other side.
+  claim if result is some(viewer) {
+    viewer.is_recused == any event in history {
+      (event.kind == :recusal and event.by.person == person)
+        or (viewer.party.role != :author and event.involves(Party { role: :author, person }))
+    }
+  }
+
   first = try history.find_where(event => role_in(event, person) is not none)
   party = Party { role: try role_in(history[first], person), person }
   Viewer { party, is_recused: history.any(event => recuses(event, party)) }

@@ -1,8 +1,10 @@
 // The library's one call, `page`, which shows a person their own view of a submission's history.
+part guarantees
+
 import json { Json }
-import ./entries { Entry, blind }
+import ./entries { Entry, Mention, blind }
 import ./events { Event, Person, Role }
-import ./feeds { visible_events }
+import ./feeds { may_see, visible, visible_events }
 import ./markers { Marker }
 import ./policies { Policy }
 import ./viewers { Viewer }
@@ -43,25 +45,57 @@ pub fn page(
   after: Marker? = none,
   size: PageSize = 20,
 ) -> Page fails Refusal {
+  // Every participant can get a first page, and a marker is refused only if it doesn't fit.
+  claim match Viewer.find(history, person) {
+    none => fails :not_a_participant
+    some(viewer) => {
+      total = visible(history, policy, viewer).size
+      if after is some(marker)
+          and (marker.is_recused != viewer.is_recused or marker.entries_read > total) {
+        fails :stale_marker
+      } else {
+        succeeds
+          and result.role == viewer.party.role
+          and result.is_recused == viewer.is_recused
+          and result.total == total
+      }
+    }
+  }
+
+  // A page goes on from its marker with no gap, and is full unless it's the last.
+  spec start = after?.entries_read else 0
+  claim if succeeds {
+    end = start + result.entries.size
+    end == min(start + size, result.total)
+      and result.has_more == (end < result.total)
+      and result.next.entries_read == end
+      and result.next.is_recused == result.is_recused
+  }
+
+  claim if succeeds and Viewer.find(history, person) is some(viewer) {
+    every at, entry in result.entries {
+      entries.is_entry_for(entry, visible(history, policy, viewer), start + at, policy, viewer)
+    }
+  }
+
   viewer = Viewer.find(history, person) else fail :not_a_participant
-  entries = blind(visible_events(history, policy, viewer), policy, viewer)
-  cut_page(entries, viewer, after, size)
+  view = blind(visible_events(history, policy, viewer), policy, viewer)
+  cut_page(view, viewer, after, size)
 }
 
-fn cut_page(entries: [Entry], viewer: Viewer, after: Marker?, size: PageSize) -> Page
-    fails Refusal {
+fn cut_page(view: [Entry], viewer: Viewer, after: Marker?, size: PageSize) -> Page fails Refusal {
   is_recused = viewer.is_recused
   marker = after else Marker { entries_read: 0, is_recused }
   start = marker.entries_read
-  if marker.is_recused != is_recused or start > entries.size { fail :stale_marker }
+  if marker.is_recused != is_recused or start > view.size { fail :stale_marker }
 
-  end = start + min(size, entries.size - start)
+  end = start + min(size, view.size - start)
   Page {
     role: viewer.party.role,
     is_recused,
-    entries: copy entries[start..end],
-    total: entries.size,
-    has_more: end < entries.size,
+    entries: copy view[start..end],
+    total: view.size,
+    has_more: end < view.size,
     next: Marker { entries_read: end, is_recused },
   }
 }

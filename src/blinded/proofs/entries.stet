@@ -71,3 +71,32 @@ spec fn Cast.people(self, role: Role) -> [Text] {
     :editor => @editors.keys()
   }
 }
+
+// A recused viewer knows no names, whatever the policy.
+internal proof fn recused_ignore_policy(
+  events: [Event],
+  one: Policy,
+  other: Policy,
+  viewer: Viewer,
+) {
+  require viewer.is_recused
+
+  claim blind(events, one, viewer) == blind(events, other, viewer)
+
+  prove every at in 0..events.size {
+    every role: Role {
+      strangers(events[..at + 1], role, one, viewer)
+        == strangers(events[..at + 1], role, other, viewer)
+    }
+  } by {
+    same_strangers(events[..at + 1], one, other, viewer)
+  }
+}
+
+proof fn same_strangers(events: [Event], one: Policy, other: Policy, viewer: Viewer) {
+  require viewer.is_recused
+
+  claim every role: Role {
+    strangers(events, role, one, viewer) == strangers(events, role, other, viewer)
+  }
+}

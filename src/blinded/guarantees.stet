@@ -1,0 +1,165 @@
+// What the library promises about `page`, for every history, policy, person, marker and page size.
+part of views
+
+// All that a caller gets from `page`. A refusal could betray something too, so it's compared as
+// well.
+pub type Answer = shown(Page) | refused(Refusal)
+
+fn answer(
+  history: [Event],
+  policy: Policy,
+  person: Person,
+  after: Marker?,
+  size: PageSize,
+) -> Answer {
+  :shown(page(history, policy, person, after, size) catch refusal { return :refused(refusal) })
+}
+
+// A hidden event leaves no trace. To compare two histories, remove theirs one at a time.
+pub proof fn hidden_events_leave_no_trace(
+  history: [Event],
+  at: Int,
+  purged: [Event],
+  policy: Policy,
+  person: Person,
+  after: Marker?,
+  size: PageSize,
+) {
+  require 0 <= at < history.size, purged == history.without(at)
+  require if Viewer.find(history, person) is some(viewer) {
+    not may_see(history, at, policy, viewer)
+  }
+
+  claim answer(history, policy, person, after, size) == answer(purged, policy, person, after, size)
+
+  prove Viewer.find(history, person) == Viewer.find(purged, person)
+
+  if Viewer.find(history, person) is some(viewer) {
+    feeds.hidden_event_is_ignored(history, at, policy, viewer)
+  }
+}
+
+// Only an editor who hasn't recused is told a reviewer's name, and no reviewer is told an author's.
+pub proof fn names_stay_hidden(
+  history: [Event],
+  policy: Policy,
+  person: Person,
+  after: Marker?,
+  size: PageSize,
+) {
+  claim if page(history, policy, person, after, size) returns shown {
+    every entry in shown.entries {
+      is_blind(entry.by, shown) and if entry.to is some(to) { is_blind(to, shown) }
+    }
+  }
+}
+
+spec fn is_blind(mention: Mention, shown: Page) -> Bool {
+  if mention.name is not :real(_) { return true }
+  not shown.is_recused and match shown.role {
+    :editor => true
+    :author => mention.role != :reviewer
+    :reviewer => mention.role == :editor
+  }
+}
+
+// Every entry is of an event that the viewer may see. A private comment is one that they wrote or
+// were sent, unless they're an editor.
+pub proof fn only_permitted_events_are_shown(
+  history: [Event],
+  policy: Policy,
+  person: Person,
+  after: Marker?,
+  size: PageSize,
+) {
+  claim if page(history, policy, person, after, size) returns shown
+      and Viewer.find(history, person) is some(viewer) {
+    every entry in shown.entries {
+      any at in 0..history.size {
+        tells_of(entry, history[at]) and may_see(history, at, policy, viewer)
+      }
+    }
+  }
+
+  claim if page(history, policy, person, after, size) returns shown
+      and shown.role != :editor
+      and not shown.is_recused {
+    every entry in shown.entries {
+      if entry.kind == :comment { entry.by.name == :you or entry.to?.name == :you }
+    }
+  }
+
+  if Viewer.find(history, person) is some(viewer) {
+    feeds.visible_is_exact(history, policy, viewer)
+  }
+}
+
+spec fn tells_of(entry: Entry, event: Event) -> Bool {
+  entry.date == event.date and entry.kind == event.kind and entry.text == event.text
+}
+
+// Every event that the viewer may see is in a page that's large enough for their whole view.
+pub proof fn permitted_events_are_shown(
+  history: [Event],
+  at: Int,
+  policy: Policy,
+  person: Person,
+  size: PageSize,
+) {
+  require 0 <= at < history.size
+  require Viewer.find(history, person) is some(viewer) and may_see(history, at, policy, viewer)
+
+  claim if page(history, policy, person, none, size) returns shown and not shown.has_more {
+    any entry in shown.entries { tells_of(entry, history[at]) }
+  }
+
+  if Viewer.find(history, person) is some(viewer) {
+    feeds.visible_is_exact(history, policy, viewer)
+  }
+}
+
+// After a recusal, no later event and no change of policy makes any difference to an answer.
+pub proof fn a_recusal_is_final(
+  earlier: [Event],
+  later: [Event],
+  policy: Policy,
+  new_policy: Policy,
+  person: Person,
+  after: Marker?,
+  size: PageSize,
+) {
+  require earlier.is_prefix_of(later), Viewer.find(earlier, person)?.is_recused == true
+
+  claim answer(later, new_policy, person, after, size)
+    == answer(earlier, policy, person, after, size)
+  claim if after?.is_recused == false {
+    answer(later, new_policy, person, after, size) == :refused(:stale_marker)
+  }
+
+  prove Viewer.find(later, person) == Viewer.find(earlier, person)
+
+  if Viewer.find(earlier, person) is some(viewer) {
+    prove visible(later, new_policy, viewer) == visible(earlier, policy, viewer)
+    entries.recused_ignore_policy(visible(earlier, policy, viewer), policy, new_policy, viewer)
+  }
+}
+
+// New events leave the entries that a viewer has read as they were, unless they recuse the viewer.
+pub proof fn entries_never_change(
+  earlier: [Event],
+  later: [Event],
+  policy: Policy,
+  person: Person,
+  after: Marker?,
+  size: PageSize,
+) {
+  require earlier.is_prefix_of(later), Viewer.find(later, person)?.is_recused == false
+
+  claim if page(earlier, policy, person, after, size) returns was {
+    page(later, policy, person, after, size) returns now and was.entries.is_prefix_of(now.entries)
+  }
+
+  if Viewer.find(later, person) is some(viewer) {
+    feeds.visible_only_grows(later, earlier.size, policy, viewer)
+  }
+}
