@@ -6,6 +6,7 @@ import json { Json }
 import time
 import ./events { Event, Kind, Party, Person, Role }
 import ./policies { Policy }
+import ./proofs/swaps { Swap }
 import ./viewers { Viewer }
 
 // A role's stand-ins count from 1, in the order in which this viewer first sees them. So one

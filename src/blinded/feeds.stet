@@ -4,6 +4,7 @@ part proofs/feeds
 
 import ./events { Event, Party }
 import ./policies { Policy }
+import ./proofs/swaps { Swap }
 import ./viewers { Viewer, kept_after_recusal, kept_events, recuses }
 
 internal fn visible_events(history: [Event], policy: Policy, viewer: Viewer) -> List<Event> {

@@ -39,6 +39,37 @@ pub proof fn hidden_events_leave_no_trace(
   }
 }
 
+// A hidden identity leaves no trace: the answer is the same if someone else had played that part.
+pub proof fn hidden_identities_leave_no_trace(
+  history: [Event],
+  swap: Swap,
+  swapped: [Event],
+  policy: Policy,
+  person: Person,
+  after: Marker?,
+  size: PageSize,
+) {
+  require swapped == swap.events(history), swap.spares(person)
+  require if Viewer.find(history, person) is some(viewer) {
+    not entries.knows_names(viewer, swap.role, policy)
+  }
+
+  claim answer(history, policy, person, after, size) == answer(swapped, policy, person, after, size)
+
+  prove Viewer.find(history, person) == Viewer.find(swapped, person)
+
+  if Viewer.find(history, person) is some(viewer) {
+    feeds.visible_follows_swap(history, swap, policy, viewer)
+    entries.blind_ignores_swap(
+      visible(history, policy, viewer),
+      visible(swapped, policy, viewer),
+      swap,
+      policy,
+      viewer,
+    )
+  }
+}
+
 // Only an editor who hasn't recused is told a reviewer's name, and no reviewer is told an author's.
 pub proof fn names_stay_hidden(
   history: [Event],

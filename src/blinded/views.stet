@@ -7,6 +7,7 @@ import ./events { Event, Person, Role }
 import ./feeds { may_see, visible, visible_events }
 import ./markers { Marker }
 import ./policies { Policy }
+import ./proofs/swaps { Swap }
 import ./viewers { Viewer }
 
 pub type PageSize = Int where it >= 1

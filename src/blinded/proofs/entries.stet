@@ -100,3 +100,102 @@ proof fn same_strangers(events: [Event], one: Policy, other: Policy, viewer: Vie
     strangers(events, role, one, viewer) == strangers(events, role, other, viewer)
   }
 }
+
+// Two people whose names are hidden get the same stand-ins if they change places.
+internal proof fn blind_ignores_swap(
+  events: [Event],
+  swapped: [Event],
+  swap: Swap,
+  policy: Policy,
+  viewer: Viewer,
+) {
+  require swapped == swap.events(events)
+  require swap.spares(viewer.party.person), not knows_names(viewer, swap.role, policy)
+
+  claim blind(events, policy, viewer) == blind(swapped, policy, viewer)
+
+  spec real = blind(events, policy, viewer)
+  spec other = blind(swapped, policy, viewer)
+  prove every at in 0..events.size { real[at] == other[at] } by {
+    entry_ignores_swap(real[at], other[at], events, at, swap, policy, viewer)
+  }
+}
+
+proof fn entry_ignores_swap(
+  real: Entry,
+  other: Entry,
+  events: [Event],
+  at: Int,
+  swap: Swap,
+  policy: Policy,
+  viewer: Viewer,
+) {
+  require swap.spares(viewer.party.person), not knows_names(viewer, swap.role, policy)
+  require is_entry_for(real, events, at, policy, viewer)
+  require is_entry_for(other, swap.events(events), at, policy, viewer)
+
+  claim real == other
+
+  so_far = events[..at + 1]
+  prove swap.events(events)[..at + 1] == swap.events(so_far)
+  number_ignores_swap(so_far, events[at].by, swap, policy, viewer)
+  if events[at].to is some(to) { number_ignores_swap(so_far, to, swap, policy, viewer) }
+}
+
+proof fn number_ignores_swap(
+  events: [Event],
+  party: Party,
+  swap: Swap,
+  policy: Policy,
+  viewer: Viewer,
+) {
+  require swap.spares(viewer.party.person)
+
+  claim strangers(swap.events(events), party.role, policy, viewer).find(swap.party(party).person)
+    == strangers(events, party.role, policy, viewer).find(party.person)
+
+  strangers_follow_swap(events, party.role, swap, policy, viewer)
+}
+
+proof fn strangers_follow_swap(
+  events: [Event],
+  role: Role,
+  swap: Swap,
+  policy: Policy,
+  viewer: Viewer,
+) {
+  require swap.spares(viewer.party.person)
+
+  claim strangers(swap.events(events), role, policy, viewer)
+    == strangers(events, role, policy, viewer).map(person => swap.person(role, person))
+
+  if events.last() is some(last) {
+    earlier = events[..events.size - 1]
+    strangers_follow_swap(earlier, role, swap, policy, viewer)
+    prove swap.events(events)[..earlier.size] == swap.events(earlier)
+    people = strangers(earlier, role, policy, viewer)
+    meet_follows_swap(people, role, last.by, swap, policy, viewer)
+    if last.to is some(to) {
+      meet_follows_swap(meet(people, role, last.by, policy, viewer), role, to, swap, policy, viewer)
+    }
+  }
+}
+
+proof fn meet_follows_swap(
+  people: [Text],
+  role: Role,
+  party: Party,
+  swap: Swap,
+  policy: Policy,
+  viewer: Viewer,
+) {
+  require swap.spares(viewer.party.person)
+
+  claim meet(
+    people.map(person => swap.person(role, person)),
+    role,
+    swap.party(party),
+    policy,
+    viewer,
+  ) == meet(people, role, party, policy, viewer).map(person => swap.person(role, person))
+}

@@ -2,6 +2,8 @@ part of feeds
 
 // What `visible_events` returns, in a form that the lemmas can take apart by induction.
 internal spec fn visible(history: [Event], policy: Policy, viewer: Viewer) -> [Event] {
+  claim result.size <= history.size
+
   if viewer.is_recused { return kept_events(history, viewer.party) }
   state_after(history, policy, viewer.party).shown
 }
@@ -18,6 +20,7 @@ spec fn Feed.matches(self, state: State) -> Bool {
 spec fn state_after(history: [Event], policy: Policy, viewer: Party) -> State {
   claim result.is_engaged == is_engaged(history, viewer)
   claim if result.is_engaged { result.waiting.size == 0 }
+  claim result.shown.size + result.waiting.size + result.sealed.size <= history.size
 
   last = history.last()
     else return State { is_engaged: viewer.role != :reviewer, shown: [], waiting: [], sealed: [] }
@@ -198,5 +201,59 @@ internal proof fn visible_only_grows(history: [Event], size: Int, policy: Policy
 
   if size < history.size {
     visible_only_grows(history[..history.size - 1], size, policy, viewer)
+  }
+}
+
+// Who the other people are has no bearing on which events are shown.
+internal proof fn visible_follows_swap(
+  history: [Event],
+  swap: Swap,
+  policy: Policy,
+  viewer: Viewer,
+) {
+  require swap.spares(viewer.party.person)
+
+  claim visible(swap.events(history), policy, viewer)
+    == swap.events(visible(history, policy, viewer))
+
+  if viewer.is_recused {
+    kept_follows_swap(history, swap, viewer.party)
+  } else {
+    feed_follows_swap(history, swap, policy, viewer.party)
+  }
+}
+
+proof fn kept_follows_swap(history: [Event], swap: Swap, party: Party) {
+  require swap.spares(party.person)
+
+  claim kept_events(swap.events(history), party) == swap.events(kept_events(history, party))
+
+  spec end = history.find_where(event => recuses(event, party))
+  prove swap.events(history).find_where(event => recuses(event, party)) == end
+  own_follows_swap(history[..end else history.size], swap, party)
+}
+
+proof fn own_follows_swap(history: [Event], swap: Swap, party: Party) {
+  require swap.spares(party.person)
+
+  claim swap.events(history).filter(event => event.involves(party))
+    == swap.events(history.filter(event => event.involves(party)))
+
+  if history.size > 0 { own_follows_swap(history[..history.size - 1], swap, party) }
+}
+
+proof fn feed_follows_swap(history: [Event], swap: Swap, policy: Policy, viewer: Party) {
+  require swap.spares(viewer.person)
+
+  spec real = state_after(history, policy, viewer)
+  spec swapped = state_after(swap.events(history), policy, viewer)
+  claim swapped.is_engaged == real.is_engaged and swapped.shown == swap.events(real.shown)
+  claim swapped.waiting == swap.events(real.waiting) and swapped.sealed == swap.events(real.sealed)
+
+  if history.last() is some(last) {
+    earlier = history[..history.size - 1]
+    feed_follows_swap(earlier, swap, policy, viewer)
+    prove swap.events(history)[..earlier.size] == swap.events(earlier)
+    prove policy.access(viewer, swap.event(last)) == policy.access(viewer, last)
   }
 }
