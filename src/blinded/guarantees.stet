@@ -170,7 +170,6 @@ pub proof fn a_recusal_is_final(
   prove Viewer.find(later, person) == Viewer.find(earlier, person)
 
   if Viewer.find(earlier, person) is some(viewer) {
-    prove visible(later, new_policy, viewer) == visible(earlier, policy, viewer)
     entries.recused_ignore_policy(visible(earlier, policy, viewer), policy, new_policy, viewer)
   }
 }

@@ -47,7 +47,6 @@ internal fn kept_after_recusal(history: [Event], party: Party) -> List<Event> {
   var kept = List<Event>()
   for at, event in history {
     invariant kept == history[..at].filter(earlier => earlier.involves(party))
-    invariant every i in 0..at { not recuses(history[i], party) }
 
     if recuses(event, party) {
       kept.push(event)

@@ -88,16 +88,6 @@ internal proof fn recused_ignore_policy(
       strangers(events[..at + 1], role, one, viewer)
         == strangers(events[..at + 1], role, other, viewer)
     }
-  } by {
-    same_strangers(events[..at + 1], one, other, viewer)
-  }
-}
-
-proof fn same_strangers(events: [Event], one: Policy, other: Policy, viewer: Viewer) {
-  require viewer.is_recused
-
-  claim every role: Role {
-    strangers(events, role, one, viewer) == strangers(events, role, other, viewer)
   }
 }
 

@@ -160,12 +160,6 @@ proof fn feed_is_sound(history: [Event], policy: Policy, viewer: Viewer) {
       if may_see(earlier, at, policy, viewer) { may_see(history, at, policy, viewer) }
     }
 
-    prove every at in 0..earlier.size {
-      if is_released(earlier, at, policy, viewer.party) {
-        is_released(history, at, policy, viewer.party)
-      }
-    }
-
     prove every at in 0..history.size {
       if state.is_engaged and is_released(history, at, policy, viewer.party) {
         may_see(history, at, policy, viewer)
