@@ -41,6 +41,11 @@ internal fn Policy.access(self, viewer: Party, event: Event) -> Access {
     }
   }
 
+  // Nobody learns who else was asked to review, unless the policy tells the authors.
+  claim if is_bystander and event.kind is :invitation | :acceptance | :decline {
+    result == :denied or (viewer.role == :author and @invitations_to_authors != :hidden)
+  }
+
   claim if not is_bystander { result == :direct }
 
   if viewer.role == :editor or event.involves(viewer) { return :direct }
