@@ -23,3 +23,14 @@ SPEC.md is silent on these. Each has the answer that gives away least, until the
 4. Once I've recused, I learn nothing further, whatever happens later and whichever marker I saved.
 5. I'm shown everything that I may see, once, as I turn the pages, and new events don't renumber
    what I've read.
+
+## Other rules
+- Events aren't checked against each other, so a report with no invitation, or dates out of order,
+  are shown like any others. An error there could betray a hidden event.
+- An event that names a person in a role other than their own is treated as someone else's. So an
+  author who is invited to review by mistake doesn't see the invitation as theirs.
+- A comment to one author, or from one, is hidden from the other authors.
+- A marker isn't tied to a person or a submission. Someone else's counts into your own view, and one
+  that's past its end is refused as stale.
+- A page has 20 entries unless the caller asks for another size.
+- The command refuses a file with an unknown field, and prints control characters as U+FFFD.
