@@ -1,7 +1,7 @@
 // What a journal chooses to show. No choice here can reveal an author's name to a reviewer, a
 // reviewer's name to an author, or a private comment to a third person.
 import json { Json }
-import ./events { Event, Party }
+import ./events { Event, Kind, Party, Role }
 
 pub type Timing = hidden | after_decision | at_once
 
@@ -48,6 +48,9 @@ internal fn Policy.access(self, viewer: Party, event: Event) -> Access {
 
   claim if not is_bystander { result == :direct }
 
+  // The guarantees are stated through this function, so every other answer is settled too.
+  claim if is_bystander { result == bystander_access(self, viewer.role, event.kind) }
+
   if viewer.role == :editor or event.involves(viewer) { return :direct }
 
   is_author = viewer.role == :author
@@ -66,6 +69,27 @@ internal fn Policy.access(self, viewer: Party, event: Event) -> Access {
     :assignment | :comment | :recusal => :hidden
   }
 
+  match timing {
+    :hidden => :denied
+    :after_decision => :after_release
+    :at_once => :when_engaged
+  }
+}
+
+// README.md's table of who sees what, for authors and reviewers. The code mustn't share any of it.
+spec fn bystander_access(policy: Policy, role: Role, kind: Kind) -> Access {
+  match (role, kind) {
+    (_, :submission) => :direct
+    (_, :revision) | (:author, :coauthor | :decision(_)) => :when_engaged
+    (:author, :invitation | :acceptance | :decline) => timed(policy.invitations_to_authors)
+    (:author, :report) => timed(policy.reports_to_authors)
+    (:reviewer, :report) => timed(policy.reports_to_other_reviewers)
+    (:reviewer, :decision(_)) if policy.reviewers_see_decisions => :when_engaged
+    else => :denied
+  }
+}
+
+spec fn timed(timing: Timing) -> Access {
   match timing {
     :hidden => :denied
     :after_decision => :after_release

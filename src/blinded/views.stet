@@ -1,9 +1,9 @@
 // The library's one call, `page`, which shows a person their own view of a submission's history.
-part guarantees
+part guarantees, harms
 
 import json { Json }
 import ./entries { Entry, Mention, blind }
-import ./events { Event, Person, Role }
+import ./events { Event, Kind, Person, Role }
 import ./feeds { may_see, visible, visible_events }
 import ./markers { Marker }
 import ./policies { Policy }

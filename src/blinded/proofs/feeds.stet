@@ -251,3 +251,13 @@ proof fn feed_follows_swap(history: [Event], swap: Swap, policy: Policy, viewer:
     prove policy.access(viewer, swap.event(last)) == policy.access(viewer, last)
   }
 }
+
+internal proof fn never_engaged(history: [Event], viewer: Party) {
+  require viewer.role == :reviewer
+  require every event in history { event.kind != :acceptance or event.by != viewer }
+
+  claim not is_engaged(history, viewer)
+  claim every at in 0..history.size { not is_engaged_since(history, at, viewer) }
+
+  if history.size > 0 { never_engaged(history[..history.size - 1], viewer) }
+}
