@@ -9,6 +9,9 @@ SPEC.md is silent on these. Each has the answer that gives away least, until the
 - **Should a recused person who is also an author keep an author's view?** They don't. An editor or
   a reviewer who becomes an author counts as recused too, since they could match the stand-ins with
   what they knew before.
+- **Should someone with two roles be hidden in both?** They aren't: reviewers still read "Ed (editor)"
+  after Ed becomes a co-author, and authors read the name of a reviewer who also acts as an editor.
+  Nothing links the name to the hidden role. A name that vanished would, and would break rule 1.
 - **Can a reviewer become the paper's editor?** They keep a reviewer's view, so that they don't learn
   the authors' names. An editor who writes a report keeps an editor's view.
 - **Should a recused reviewer's report be withheld?** It's released like any other. The recusal is

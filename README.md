@@ -99,8 +99,11 @@ These hold for every call of `page` that returns or is refused. src/blinded/guar
 most of them.
 - Removing an event that the viewer may not see changes nothing in their page or refusal. Nor does
   replacing another person whose name they may not know.
-- Outside of texts, an author or a reviewer is never given a reviewer's name, a reviewer is never
-  given an author's, and a recused person is given none.
+- Where an entry mentions someone as a reviewer, authors and other reviewers don't get the name.
+  Where it mentions someone as an author, reviewers don't. With `editors_are_named: false`, only
+  editors get an editor's name, and a recused person gets no names at all.
+- So a reviewer never gets the name of someone who hasn't been an editor of this paper, and an
+  author never gets that of someone who has only been a reviewer.
 - A viewer is shown the events that they may see, and no others. Unless they're an editor, that
   excludes other people's private comments and recusals, reports that the policy still holds back,
   and invitations that it hides.
@@ -108,6 +111,13 @@ most of them.
   answer to that person, and markers from before it are refused.
 - Each page goes on from its marker with no gap, and new events don't change a viewer's earlier
   entries unless they recuse that viewer.
+
+### Where the proofs stop
+- **Names are hidden by role, and not by person.** If the editor Ed is later added as a co-author, his
+  reviewers still read "Ed (editor) invited You", though what he does as an author is by a stand-in.
+  Likewise authors get the name of a reviewer who also acts as an editor or becomes their co-author,
+  but not on that person's report. `editors_are_named: false` hides the names that come from editors.
+- **Texts and dates are shown as they were recorded,** and a reader may guess a name from them.
 
 ## What's only tested
 The rest of the table above, which role a person gets if they're named in several, which editors'

@@ -24,6 +24,14 @@ internal fn knows_names(viewer: Viewer, role: Role, policy: Policy) -> Bool {
   claim if viewer.party.role == :author and role == :reviewer { not result }
   claim if viewer.party.role == :reviewer and role != :editor { not result }
 
+  // The guarantees are stated through this function, so every other answer is settled too.
+  claim result
+    == (not viewer.is_recused and match (viewer.party.role, role) {
+      (:editor, _) | (:author, :author) => true
+      (_, :editor) => policy.editors_are_named
+      else => false
+    })
+
   if viewer.is_recused { return false }
   if viewer.party.role == :editor { return true }
   match role {

@@ -70,7 +70,8 @@ pub proof fn hidden_identities_leave_no_trace(
   }
 }
 
-// Only an editor who hasn't recused is told a reviewer's name, and no reviewer is told an author's.
+// Only an editor who hasn't recused is told who a reviewer is, and no reviewer is told who an
+// author is. This goes by each mention's role, so a person may still be named in another role.
 pub proof fn names_stay_hidden(
   history: [Event],
   policy: Policy,

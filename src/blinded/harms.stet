@@ -69,3 +69,59 @@ pub proof fn a_reviewer_has_to_accept(
     if viewer.party.role == :reviewer { feeds.never_engaged(history, viewer.party) }
   }
 }
+
+// Under `editors_are_named: false`, only the editors are told who an editor is.
+pub proof fn unnamed_editors_stay_unnamed(
+  history: [Event],
+  policy: Policy,
+  person: Person,
+  after: Marker?,
+  size: PageSize,
+) {
+  require not policy.editors_are_named
+
+  claim if page(history, policy, person, after, size) returns shown and shown.role != :editor {
+    every entry in shown.entries {
+      every mention in mentions(entry) { mention.role != :editor or mention.name is not :real(_) }
+    }
+  }
+}
+
+// This follows a person through all their roles. A reviewer gets nobody's name unless the history
+// has that person as an editor, and an author gets nobody's whom it has only as a reviewer.
+pub proof fn a_name_needs_a_public_role(
+  history: [Event],
+  policy: Policy,
+  person: Person,
+  after: Marker?,
+  size: PageSize,
+  other: Person,
+) {
+  claim if page(history, policy, person, after, size) returns shown
+      and shown.entries.any(entry => names(entry, other)) {
+    shown.role == :editor
+      or (policy.editors_are_named and appears_as(history, other, :editor))
+      or (shown.role == :author and appears_as(history, other, :author))
+  }
+
+  if Viewer.find(history, person) is some(viewer) {
+    feeds.visible_is_exact(history, policy, viewer)
+  }
+}
+
+spec fn mentions(entry: Entry) -> [Mention] {
+  if entry.to is some(to) { [entry.by, to] } else { [entry.by] }
+}
+
+spec fn names(entry: Entry, person: Person) -> Bool {
+  entry.by.name == :real(person) or entry.to?.name == :real(person)
+}
+
+spec fn appears_as(history: [Event], person: Person, role: Role) -> Bool {
+  any event in history { has_part(event, person, role) }
+}
+
+spec fn has_part(event: Event, person: Person, role: Role) -> Bool {
+  (event.by.person == person and event.by.role == role)
+    or (event.to?.person == person and event.to?.role == role)
+}

@@ -1,4 +1,4 @@
-import ./samples { ann, did, ed, first_round, ravi, rosa }
+import ./samples { ann, author, did, ed, editor, first_round, ravi, rosa, sent }
 
 const policy = Policy {}
 
@@ -55,4 +55,21 @@ test "an outsider can't tell a history from an empty one" {
 test "the largest page size is just the rest of the view" {
   marker = Marker { entries_read: 5, is_recused: false }
   expect outline(page(first_round, policy, "Ann", marker, Int.max_value())) == "6:second-draft"
+}
+
+// Hiding the name from then on would tell the reviewers who the new author is.
+test "an editor who becomes an author is still named as an editor, and not as the author" {
+  history = first_round + [sent(ann, :coauthor, author("Ed"))]
+  expect page(history, policy, "Ravi") == page(first_round, policy, "Ravi")
+
+  revised = page(history + [did(author("Ed"), :revision)], policy, "Ravi").entries
+  expect revised[1].kind == :invitation and revised[1].by.name == :real("Ed")
+  expect revised.last()?.by == Mention { role: :author, name: :stand_in(3) }
+}
+
+test "a reviewer who becomes an author or an editor is named in that role, and not as a reviewer" {
+  event = each(sent(ann, :coauthor, author("Ravi")), did(editor("Ravi"), :decision(:accept)))
+  shown = page(first_round + [event], policy, "Ann").entries
+  expect shown[3].text == "ravi-report" and shown[3].by.name == :stand_in(2)
+  expect (shown[6].to else shown[6].by).name == :real("Ravi")
 }
