@@ -125,3 +125,53 @@ spec fn has_part(event: Event, person: Person, role: Role) -> Bool {
   (event.by.person == person and event.by.role == role)
     or (event.to?.person == person and event.to?.role == role)
 }
+
+// Nothing that happens later moves a person across the blind. A reviewer who is then named as an
+// editor keeps a reviewer's view, and an author who is invited to review keeps an author's.
+pub proof fn a_role_never_changes(
+  earlier: [Event],
+  later: [Event],
+  policy: Policy,
+  new_policy: Policy,
+  person: Person,
+  after: Marker?,
+  size: PageSize,
+) {
+  require earlier.is_prefix_of(later)
+
+  claim if page(earlier, policy, person) returns was
+      and page(later, new_policy, person, after, size) returns now {
+    now.role == was.role and appears_as(earlier, person, now.role)
+  }
+}
+
+// Whoever has stepped aside, or has joined the authors from the other side, counts as recused, and
+// nobody else does. They get only their own events, and the last, which is what recused them.
+pub proof fn a_conflict_of_interest_closes_the_review(
+  history: [Event],
+  policy: Policy,
+  person: Person,
+  after: Marker?,
+  size: PageSize,
+) {
+  claim if page(history, policy, person, after, size) returns shown {
+    shown.is_recused == any event in history { is_conflict(event, person, shown.role) }
+  }
+
+  claim if page(history, policy, person, after, size) returns shown and shown.is_recused {
+    every entry in shown.entries {
+      if entry.number < shown.total {
+        is_own(entry)
+      } else {
+        any event in history {
+          tells_of(entry, event) and is_conflict(event, person, shown.role)
+        }
+      }
+    }
+  }
+}
+
+spec fn is_conflict(event: Event, person: Person, role: Role) -> Bool {
+  (event.kind == :recusal and event.by.person == person)
+    or (role != :author and has_part(event, person, :author))
+}

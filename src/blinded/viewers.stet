@@ -13,6 +13,15 @@ internal fn Viewer.find(history: [Event], person: Person) -> Viewer? {
     viewer.party.person == person and history.any(event => event.involves(viewer.party))
   }
 
+  // The role is the first that they were given, and an event's `by` comes before its `to`.
+  claim if result is some(viewer) {
+    every at, event in history {
+      if is_first_to_name(history, at, person) {
+        viewer.party == if event.by.person == person { some(event.by) } else { event.to }
+      }
+    }
+  }
+
   // No recusal is missed, and nobody who is named as an author goes on to see the other side.
   claim if result is some(viewer) {
     viewer.is_recused == any event in history {
@@ -24,6 +33,16 @@ internal fn Viewer.find(history: [Event], person: Person) -> Viewer? {
   first = try history.find_where(event => role_in(event, person) is not none)
   party = Party { role: try role_in(history[first], person), person }
   Viewer { party, is_recused: history.any(event => recuses(event, party)) }
+}
+
+internal spec fn is_first_to_name(history: [Event], at: Int, person: Person) -> Bool {
+  require 0 <= at < history.size
+
+  names(history[at], person) and every i in 0..at { not names(history[i], person) }
+}
+
+spec fn names(event: Event, person: Person) -> Bool {
+  event.by.person == person or event.to?.person == person
 }
 
 internal fn role_in(event: Event, person: Person) -> Role? {

@@ -73,3 +73,8 @@ test "a reviewer who becomes an author or an editor is named in that role, and n
   expect shown[3].text == "ravi-report" and shown[3].by.name == :stand_in(2)
   expect (shown[6].to else shown[6].by).name == :real("Ravi")
 }
+
+test "a reviewer who is later made an editor keeps a reviewer's view" {
+  history = first_round + [sent(ed, :assignment, editor("Ravi")), did(editor("Ravi"), :comment)]
+  expect page(history, policy, "Ravi") == page(first_round, policy, "Ravi")
+}
