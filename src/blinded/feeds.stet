@@ -1,6 +1,6 @@
 // Picks the events that a viewer may see, in the order in which they became visible. An event that
 // was held back joins the end when it's released, so nothing that was shown before it moves.
-part proofs/feeds
+part proofs/feeds, proofs/sources
 
 import ./events { Event, Party }
 import ./policies { Policy }

@@ -107,9 +107,8 @@ pub proof fn only_permitted_events_are_shown(
   claim if page(history, policy, person, after, size) returns shown
       and Viewer.find(history, person) is some(viewer) {
     every entry in shown.entries {
-      any at in 0..history.size {
-        tells_of(entry, history[at]) and may_see(history, at, policy, viewer)
-      }
+      at = sources(history, policy, viewer)[entry.number - 1]
+      tells_of(entry, history[at], viewer.party) and may_see(history, at, policy, viewer)
     }
   }
 
@@ -122,31 +121,48 @@ pub proof fn only_permitted_events_are_shown(
   }
 
   if Viewer.find(history, person) is some(viewer) {
-    feeds.visible_is_exact(history, policy, viewer)
+    feeds.sources_are_exact(history, policy, viewer)
   }
 }
 
-spec fn tells_of(entry: Entry, event: Event) -> Bool {
-  entry.date == event.date and entry.kind == event.kind and entry.text == event.text
+spec fn tells_of(entry: Entry, event: Event, viewer: Party) -> Bool {
+  to_fits = match (entry.to, event.to) {
+    (some(mention), some(to)) => stands_for(mention, to, viewer)
+    (none, none) => true
+    else => false
+  }
+
+  is_copy = entry.date == event.date and entry.kind == event.kind and entry.text == event.text
+  is_copy and stands_for(entry.by, event.by, viewer) and to_fits
 }
 
-// Every event that the viewer may see is in a page that's large enough for their whole view.
-pub proof fn permitted_events_are_shown(
+spec fn stands_for(mention: Mention, party: Party, viewer: Party) -> Bool {
+  mention.role == party.role
+    and (mention.name == :you) == (party == viewer)
+    and if mention.name is :real(person) { person == party.person }
+}
+
+// A page that's large enough for the whole view has one entry for each event that the viewer may
+// see. They're matched by position, so two events count as two however alike they are.
+pub proof fn permitted_events_are_shown_once(
   history: [Event],
-  at: Int,
   policy: Policy,
   person: Person,
   size: PageSize,
 ) {
-  require 0 <= at < history.size
-  require Viewer.find(history, person) is some(viewer) and may_see(history, at, policy, viewer)
-
-  claim if page(history, policy, person, none, size) returns shown and not shown.has_more {
-    any entry in shown.entries { tells_of(entry, history[at]) }
+  claim if page(history, policy, person, none, size) returns shown
+      and not shown.has_more
+      and Viewer.find(history, person) is some(viewer) {
+    places = sources(history, policy, viewer)
+    permitted = range_list(0, history.size).filter(at => may_see(history, at, policy, viewer))
+    is_permutation(places, permitted)
+      and shown.entries.size == permitted.size
+      and every i, entry in shown.entries { tells_of(entry, history[places[i]], viewer.party) }
   }
 
   if Viewer.find(history, person) is some(viewer) {
-    feeds.visible_is_exact(history, policy, viewer)
+    feeds.sources_are_exact(history, policy, viewer)
+    feeds.sources_are_the_permitted(history, policy, viewer)
   }
 }
 

@@ -22,7 +22,7 @@ pub proof fn confidential_events_stay_hidden(
   }
 
   if Viewer.find(history, person) is some(viewer) {
-    feeds.visible_is_exact(history, policy, viewer)
+    feeds.sources_are_exact(history, policy, viewer)
   }
 }
 
@@ -65,7 +65,7 @@ pub proof fn a_reviewer_has_to_accept(
   }
 
   if Viewer.find(history, person) is some(viewer) {
-    feeds.visible_is_exact(history, policy, viewer)
+    feeds.sources_are_exact(history, policy, viewer)
     if viewer.party.role == :reviewer { feeds.never_engaged(history, viewer.party) }
   }
 }
@@ -105,7 +105,7 @@ pub proof fn a_name_needs_a_public_role(
   }
 
   if Viewer.find(history, person) is some(viewer) {
-    feeds.visible_is_exact(history, policy, viewer)
+    feeds.sources_are_exact(history, policy, viewer)
   }
 }
 
@@ -164,7 +164,8 @@ pub proof fn a_conflict_of_interest_closes_the_review(
         is_own(entry)
       } else {
         any event in history {
-          tells_of(entry, event) and is_conflict(event, person, shown.role)
+          tells_of(entry, event, Party { role: shown.role, person })
+            and is_conflict(event, person, shown.role)
         }
       }
     }

@@ -3,8 +3,8 @@ part guarantees, harms
 
 import json { Json }
 import ./entries { Entry, Mention, blind }
-import ./events { Event, Kind, Person, Role }
-import ./feeds { may_see, visible, visible_events }
+import ./events { Event, Kind, Party, Person, Role }
+import ./feeds { may_see, sources, visible, visible_events }
 import ./markers { Marker }
 import ./policies { Policy }
 import ./proofs/swaps { Swap }

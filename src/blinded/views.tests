@@ -78,3 +78,10 @@ test "a reviewer who is later made an editor keeps a reviewer's view" {
   history = first_round + [sent(ed, :assignment, editor("Ravi")), did(editor("Ravi"), :comment)]
   expect page(history, policy, "Ravi") == page(first_round, policy, "Ravi")
 }
+
+test "events that are alike are each shown, once" {
+  alike = [did(rosa, :report), did(ravi, :report), did(ravi, :report)]
+  shown = page(first_round[..9] + alike + [did(ed, :decision(:accept))], policy, "Ann").entries
+  expect shown[2..].map(entry => entry.by.name)
+    == [:stand_in(1), :stand_in(2), :stand_in(2), :real("Ed")]
+}

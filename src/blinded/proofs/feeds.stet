@@ -99,94 +99,6 @@ proof fn feed_ignores(history: [Event], at: Int, policy: Policy, viewer: Viewer)
   }
 }
 
-// The viewer gets every event that they may see, and no other.
-internal proof fn visible_is_exact(history: [Event], policy: Policy, viewer: Viewer) {
-  spec events = visible(history, policy, viewer)
-  claim every event in events {
-    any at in 0..history.size {
-      history[at] == event and may_see(history, at, policy, viewer)
-    }
-  }
-
-  claim every at in 0..history.size {
-    if may_see(history, at, policy, viewer) { events.has(history[at]) }
-  }
-
-  if not viewer.is_recused {
-    feed_is_sound(history, policy, viewer)
-    prove every at in 0..history.size {
-      if may_see(history, at, policy, viewer) { events.has(history[at]) }
-    } by {
-      feed_is_complete(history, at, policy, viewer)
-    }
-  }
-}
-
-spec fn is_released(history: [Event], at: Int, policy: Policy, viewer: Party) -> Bool {
-  require 0 <= at < history.size
-
-  access = policy.access(viewer, history[at])
-  access == :when_engaged
-    or (access == :after_release
-      and any i in at + 1..history.size { releases(history[i], policy, viewer) })
-}
-
-proof fn feed_is_sound(history: [Event], policy: Policy, viewer: Viewer) {
-  require not viewer.is_recused
-
-  spec state = state_after(history, policy, viewer.party)
-  claim every event in state.shown {
-    any at in 0..history.size {
-      history[at] == event and may_see(history, at, policy, viewer)
-    }
-  }
-
-  claim every event in state.waiting {
-    any at in 0..history.size {
-      history[at] == event and is_released(history, at, policy, viewer.party)
-    }
-  }
-
-  claim every event in state.sealed {
-    any at in 0..history.size {
-      history[at] == event and policy.access(viewer.party, event) == :after_release
-    }
-  }
-
-  if history.size > 0 {
-    earlier = history[..history.size - 1]
-    feed_is_sound(earlier, policy, viewer)
-    prove every at in 0..earlier.size {
-      if may_see(earlier, at, policy, viewer) { may_see(history, at, policy, viewer) }
-    }
-
-    prove every at in 0..history.size {
-      if state.is_engaged and is_released(history, at, policy, viewer.party) {
-        may_see(history, at, policy, viewer)
-      }
-    }
-  }
-}
-
-// An event moves from sealed to waiting to shown, and is never dropped on the way.
-proof fn feed_is_complete(history: [Event], at: Int, policy: Policy, viewer: Viewer) {
-  require 0 <= at < history.size, not viewer.is_recused
-
-  spec state = state_after(history, policy, viewer.party)
-  spec event = history[at]
-  claim if may_see(history, at, policy, viewer) {
-    state.shown.has(event)
-  } else if is_released(history, at, policy, viewer.party) {
-    state.waiting.has(event)
-  } else {
-    policy.access(viewer.party, event) == :denied or state.sealed.has(event)
-  }
-
-  if at < history.size - 1 {
-    feed_is_complete(history[..history.size - 1], at, policy, viewer)
-  }
-}
-
 // Later events only add to the end of what an active viewer sees.
 internal proof fn visible_only_grows(history: [Event], size: Int, policy: Policy, viewer: Viewer) {
   require 0 <= size <= history.size, not viewer.is_recused

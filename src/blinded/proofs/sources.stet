@@ -1,0 +1,138 @@
+// Follows events through the feed by their positions in the history. Their values wouldn't do,
+// since two events can be alike in every field.
+part of feeds
+
+// For each of the viewer's events, its position in the history.
+internal spec fn sources(history: [Event], policy: Policy, viewer: Viewer) -> [Int] {
+  party = viewer.party
+  if not viewer.is_recused { return places_after(history, policy, party).shown }
+
+  match history.find_where(event => recuses(event, party)) {
+    some(end) => own_places(history[..end], party) + [end]
+    none => own_places(history, party)
+  }
+}
+
+// The viewer gets every event that they may see exactly once, and no other.
+internal proof fn sources_are_exact(history: [Event], policy: Policy, viewer: Viewer) {
+  spec places = sources(history, policy, viewer)
+  claim are_at(visible(history, policy, viewer), places, history)
+  claim every at in 0..history.size {
+    places.count_of(at) == Int(may_see(history, at, policy, viewer))
+  }
+
+  claim every at in places { may_see(history, at, policy, viewer) }
+
+  if viewer.is_recused {
+    end = history.find_where(event => recuses(event, viewer.party)) else history.size
+    own_places_fit(history[..end], viewer.party)
+  } else {
+    places_fit(history, policy, viewer.party)
+    prove every at in 0..history.size {
+      places.count_of(at) == Int(may_see(history, at, policy, viewer))
+    } by {
+      is_in_one_place(history, at, policy, viewer)
+    }
+  }
+}
+
+spec fn are_at(events: [Event], places: [Int], history: [Event]) -> Bool {
+  events.size == places.size
+    and every i, at in places { 0 <= at < history.size and events[i] == history[at] }
+}
+
+spec fn own_places(history: [Event], party: Party) -> [Int] {
+  last = history.last() else return []
+  at = history.size - 1
+  own_places(history[..at], party) + if last.involves(party) { [at] } else { [] }
+}
+
+proof fn own_places_fit(history: [Event], party: Party) {
+  spec places = own_places(history, party)
+  claim are_at(history.filter(event => event.involves(party)), places, history)
+  claim every at, event in history { places.count_of(at) == Int(event.involves(party)) }
+
+  if history.size > 0 { own_places_fit(history[..history.size - 1], party) }
+}
+
+// A `State`, with positions in place of its events.
+spec data Places { shown: List<Int>, waiting: List<Int>, sealed: List<Int> }
+
+spec fn places_after(history: [Event], policy: Policy, viewer: Party) -> Places {
+  last = history.last() else return Places { shown: [], waiting: [], sealed: [] }
+  at = history.size - 1
+  before = places_after(history[..at], policy, viewer)
+  access = policy.access(viewer, last)
+  if access == :denied { return before }
+
+  is_release = releases(last, policy, viewer)
+  shown = if access == :direct { before.shown + [at] } else { before.shown }
+  released = if is_release { before.waiting + before.sealed } else { before.waiting }
+  waiting = if access == :when_engaged { released + [at] } else { released }
+  held = if access == :after_release { before.sealed + [at] } else { before.sealed }
+  sealed = if is_release { [] } else { held }
+  if is_engaged(history, viewer) {
+    Places { shown: shown + waiting, waiting: [], sealed }
+  } else {
+    Places { shown, waiting, sealed }
+  }
+}
+
+proof fn places_fit(history: [Event], policy: Policy, viewer: Party) {
+  spec state = state_after(history, policy, viewer)
+  spec places = places_after(history, policy, viewer)
+  claim are_at(state.shown, places.shown, history)
+  claim are_at(state.waiting, places.waiting, history)
+  claim are_at(state.sealed, places.sealed, history)
+
+  if history.size > 0 { places_fit(history[..history.size - 1], policy, viewer) }
+}
+
+spec fn is_released(history: [Event], at: Int, policy: Policy, viewer: Party) -> Bool {
+  require 0 <= at < history.size
+
+  access = policy.access(viewer, history[at])
+  access == :when_engaged
+    or (access == :after_release
+      and any i in at + 1..history.size { releases(history[i], policy, viewer) })
+}
+
+// An event moves from sealed to waiting to shown, and is never dropped or copied on the way.
+proof fn is_in_one_place(history: [Event], at: Int, policy: Policy, viewer: Viewer) {
+  require 0 <= at < history.size, not viewer.is_recused
+
+  spec places = places_after(history, policy, viewer.party)
+  spec is_seen = may_see(history, at, policy, viewer)
+  spec is_free = is_released(history, at, policy, viewer.party)
+  spec access = policy.access(viewer.party, history[at])
+  claim places.shown.count_of(at) == Int(is_seen)
+  claim places.waiting.count_of(at) == Int(is_free and not is_seen)
+  claim places.sealed.count_of(at) == Int(access == :after_release and not is_free)
+
+  earlier = history[..history.size - 1]
+  if at < earlier.size {
+    is_in_one_place(earlier, at, policy, viewer)
+  } else {
+    places_fit(earlier, policy, viewer.party)
+  }
+}
+
+internal proof fn sources_are_the_permitted(history: [Event], policy: Policy, viewer: Viewer) {
+  spec places = sources(history, policy, viewer)
+  spec permitted = range_list(0, history.size).filter(at => may_see(history, at, policy, viewer))
+  claim is_permutation(places, permitted)
+
+  sources_are_exact(history, policy, viewer)
+  prove every at in places + permitted { places.count_of(at) == permitted.count_of(at) } by {
+    permitted_once(history, history.size, at, policy, viewer)
+  }
+}
+
+proof fn permitted_once(history: [Event], size: Int, at: Int, policy: Policy, viewer: Viewer) {
+  require 0 <= size <= history.size
+
+  claim range_list(0, size).filter(i => may_see(history, i, policy, viewer)).count_of(at)
+    == Int(0 <= at < size and may_see(history, at, policy, viewer))
+
+  if size > 0 { permitted_once(history, size - 1, at, policy, viewer) }
+}
