@@ -15,14 +15,19 @@ type Who = first | second | sam
 data Step { kind: Kind, by: Who, by_role: Role, to: Who, to_role: Role? }
 
 const people: List<Text> = [
-  "first author", "second author", "first reviewer", "second reviewer", "first editor", "Sam",
+  "first author", "second author", "first reviewer", "second reviewer", "first editor",
+  "second editor", "Sam",
 ]
 
 fn cast(who: Who, role: Role) -> Party {
   Party { role, person: if who == :sam { "Sam" } else { "{who.name} {role.name}" } }
 }
 
-fn history_of(steps: [Step]) -> List<Event> {
+// With their own dates and texts, events can't be mistaken for each other. But real ones can be
+// alike in every field, and nothing says that their dates are in order.
+type Stamps = rising | falling | alike
+
+fn history_of(steps: [Step], stamps: Stamps) -> List<Event> {
   var history = List<Event>()
   for at, step in steps {
     roles: (Role, Role?) = match step.kind {
@@ -37,8 +42,15 @@ fn history_of(steps: [Step]) -> List<Event> {
     }
 
     to = roles.1.map(role => cast(step.to, role))
-    date = day.plus_days(at) else panic("a generated history is short")
-    history.push(Event { date, kind: step.kind, by: cast(step.by, roles.0), to, text: "#{at}" })
+    days = match stamps {
+      :rising => at
+      :falling => -at
+      :alike => 0
+    }
+
+    date = day.plus_days(days) else panic("a generated history is short")
+    text: Text = if stamps == :alike { "" } else { "#{at}" }
+    history.push(Event { date, kind: step.kind, by: cast(step.by, roles.0), to, text })
   }
 
   history
@@ -161,7 +173,7 @@ const busy_kinds: List<Kind> = [
   :decision(:revise),
 ]
 
-fn World.history(self) -> List<Event> {
+fn World.history(self, stamps: Stamps) -> List<Event> {
   var rng = random.new(@seed), busy = List<Step>()
   for _ in 0..@busy_steps {
     busy.push(Step {
@@ -173,11 +185,11 @@ fn World.history(self) -> List<Event> {
     })
   }
 
-  history_of(@early + busy + @late)
+  history_of(@early + busy + @late, stamps)
 }
 
 test "the pages add up to the model's view" (world: World, policy: Policy, size: SmallSize) {
-  history = world.history()
+  history = world.history(each(Stamps.all))
   for person in people {
     sight = model_sight(history, policy, person) else {
       expect page(history, policy, person) fails :not_a_participant
@@ -205,7 +217,7 @@ test "dropping every hidden event and renaming every hidden person changes no an
   after: (SmallSize, Bool)?,
   size: SmallSize,
 ) {
-  history = world.history()
+  history = world.history(each(Stamps.all))
   marker = after.map(((entries_read, is_recused)) => Marker { entries_read, is_recused })
   for person in people {
     var other = List<Event>()
@@ -229,7 +241,7 @@ fn disguised(party: Party, sight: Sight, policy: Policy) -> Party {
 }
 
 test "a saved marker continues the same view, until a recusal" (world: World, policy: Policy) {
-  history = world.history()
+  history = world.history(each(Stamps.all))
   for person in people {
     before = page(
       history[..world.early.size + world.busy_steps / 2],
