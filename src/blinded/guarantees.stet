@@ -166,6 +166,32 @@ pub proof fn permitted_events_are_shown_once(
   }
 }
 
+// Across all of a viewer's pages, two mentions are the same just if they're of one person in one
+// role. So no two reviewers share a stand-in, and none has two.
+pub proof fn stand_ins_tell_people_apart(
+  history: [Event],
+  policy: Policy,
+  person: Person,
+  afters: (Marker?, Marker?),
+  size: PageSize,
+) {
+  claim if page(history, policy, person, afters.0, size) returns one
+      and page(history, policy, person, afters.1, size) returns other
+      and Viewer.find(history, person) is some(viewer) {
+    places = sources(history, policy, viewer)
+    every a in one.entries {
+      every b in other.entries {
+        entries.are_told_apart(a, history[places[a.number - 1]], b, history[places[b.number - 1]])
+      }
+    }
+  }
+
+  if Viewer.find(history, person) is some(viewer) {
+    feeds.sources_are_exact(history, policy, viewer)
+    entries.mentions_are_distinct(visible(history, policy, viewer), policy, viewer)
+  }
+}
+
 // After a recusal, no later event and no change of policy makes any difference to an answer.
 pub proof fn a_recusal_is_final(
   earlier: [Event],

@@ -48,6 +48,53 @@ spec fn is_for_reviewers(kind: Kind, policy: Policy) -> Bool {
   }
 }
 
+// Until a decision follows it, a report that the policy holds back might as well not exist.
+pub proof fn no_report_is_read_early(
+  history: [Event],
+  at: Int,
+  purged: [Event],
+  policy: Policy,
+  person: Person,
+  after: Marker?,
+  size: PageSize,
+) {
+  require 0 <= at < history.size, purged == history.without(at)
+  require history[at].kind == :report, history[at].by.person != person
+  require every i in at + 1..history.size { history[i].kind is not :decision(_) }
+
+  claim if page(history, policy, person, after, size) returns shown and match shown.role {
+    :editor => false
+    :author => policy.reports_to_authors != :at_once
+    :reviewer => policy.reports_to_other_reviewers != :at_once
+  } {
+    answer(purged, policy, person, after, size) == :shown(shown)
+  }
+
+  if Viewer.find(history, person) is some(viewer) and not may_see(history, at, policy, viewer) {
+    hidden_events_leave_no_trace(history, at, purged, policy, person, after, size)
+  }
+}
+
+// An editor can't overlook anything: their view is the history, in its order.
+pub proof fn editors_miss_nothing(
+  history: [Event],
+  policy: Policy,
+  person: Person,
+  after: Marker?,
+  size: PageSize,
+) {
+  claim if page(history, policy, person, after, size) returns shown
+      and shown.role == :editor
+      and not shown.is_recused {
+    shown.total == history.size and every entry in shown.entries {
+      tells_of(entry, history[entry.number - 1], Party { role: :editor, person })
+        and every mention in mentions(entry) { mention.name is not :stand_in(_) }
+    }
+  }
+
+  feeds.editor_gets_all(history, policy, Party { role: :editor, person })
+}
+
 // Being invited isn't enough to read a review: a reviewer has to accept first.
 pub proof fn a_reviewer_has_to_accept(
   history: [Event],

@@ -189,3 +189,46 @@ proof fn meet_follows_swap(
     viewer,
   ) == meet(people, role, party, policy, viewer).map(person => swap.person(role, person))
 }
+
+internal spec fn are_told_apart(a: Entry, of_a: Event, b: Entry, of_b: Event) -> Bool {
+  (a.by == b.by) == (of_a.by == of_b.by)
+    and (a.to == b.by) == (of_a.to == of_b.by)
+    and (a.to == b.to) == (of_a.to == of_b.to)
+}
+
+internal proof fn mentions_are_distinct(events: [Event], policy: Policy, viewer: Viewer) {
+  claim every i in 0..events.size {
+    every j in 0..events.size {
+      every a: Entry {
+        every b: Entry {
+          if is_entry_for(a, events, i, policy, viewer)
+              and is_entry_for(b, events, j, policy, viewer) {
+            are_told_apart(a, events[i], b, events[j])
+          }
+        }
+      }
+    }
+  }
+
+  prove every at in 0..events.size {
+    every role: Role {
+      strangers(events[..at + 1], role, policy, viewer)
+        .is_prefix_of(strangers(events, role, policy, viewer))
+    }
+  } by {
+    strangers_only_grow(events, at + 1, policy, viewer)
+  }
+}
+
+proof fn strangers_only_grow(events: [Event], size: Int, policy: Policy, viewer: Viewer) {
+  require 0 <= size <= events.size
+
+  claim every role: Role {
+    strangers(events[..size], role, policy, viewer)
+      .is_prefix_of(strangers(events, role, policy, viewer))
+  }
+
+  if size < events.size {
+    strangers_only_grow(events[..events.size - 1], size, policy, viewer)
+  }
+}

@@ -173,3 +173,12 @@ internal proof fn never_engaged(history: [Event], viewer: Party) {
 
   if history.size > 0 { never_engaged(history[..history.size - 1], viewer) }
 }
+
+internal proof fn editor_gets_all(history: [Event], policy: Policy, viewer: Party) {
+  require viewer.role == :editor
+
+  claim state_after(history, policy, viewer).shown == history
+  claim state_after(history, policy, viewer).is_engaged
+
+  if history.size > 0 { editor_gets_all(history[..history.size - 1], policy, viewer) }
+}
