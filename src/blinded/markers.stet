@@ -16,11 +16,16 @@ pub Marker is Shown, FromText {
 }
 
 pub fn Marker.parse(text: Str) -> Marker? {
+  claim never panics
+
   (word, digits) = text.cut('-')
   if word != "after" and word != "recused" { return none }
   number = try (try digits).parse_digits(10)
   Marker { entries_read: try Size.of(number), is_recused: word == "recused" }
 }
+
+// A marker's text keeps its place, and its side of a recusal.
+pub proof fn a_marker_reads_back(marker: Marker) { claim Marker.parse(marker.text()) == marker }
 
 test "a marker reads back from its text" (marker: Marker) {
   expect Marker.parse("{marker}") == marker

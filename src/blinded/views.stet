@@ -46,6 +46,10 @@ pub fn page(
   after: Marker? = none,
   size: PageSize = 20,
 ) -> Page fails Refusal {
+  // The other claims are about calls that end. A crash or a hang could betray a hidden event too.
+  claim never panics
+  claim terminates
+
   // Every participant can get a first page, and a marker is refused only if it doesn't fit.
   claim match Viewer.find(history, person) {
     none => fails :not_a_participant
