@@ -1,5 +1,5 @@
 // These tests run the real main on a simulated machine.
-import server/scenarios { CommandResult, run_command, write_file }
+import server/scenarios { CommandResult, run_command, start_command, write_file }
 
 const crows: [u8] = embed "../examples/crows.json"
 
@@ -59,6 +59,21 @@ test "a reviewer's view and a recused editor's" with scenarios {
   })
 }
 
+test "an editor's view names everyone" with scenarios {
+  with_tool(() => {
+    expect run_command("crows Eve --after after-2 --size 5") == printed("""
+      Editor's view, 15 events
+      3. 2027-01-05 You assigned Ed (editor)
+      4. 2027-01-06 Ed (editor) invited Ruth (reviewer)
+      5. 2027-01-06 Ed (editor) invited Ravi (reviewer)
+      6. 2027-01-07 Ruth (reviewer) declined to review
+         | I'm away until May.
+      7. 2027-01-07 Ravi (reviewer) agreed to review
+      More with --after after-7
+      """)
+  })
+}
+
 test "a page as JSON" with scenarios {
   with_tool(() => {
     expect run_command("crows Ravi --size 1 --json") == printed(
@@ -77,6 +92,16 @@ test "the file's policy is applied, and a misspelled rule is refused" with scena
     write_file("typo", crows.replace("editors_are_named", "editors_named"))
     expect run_command("typo Ann")
       == refused(2, `"policy": line 2: the name at column 54 isn't allowed here`)
+  })
+}
+
+test "a rule that's given twice or is null is refused, and not guessed at" with scenarios {
+  with_tool(() => {
+    write_file("twice", crows.replace(`named": true`, `named": false, "editors_are_named": true`))
+    expect run_command("twice Ann") == refused(2, `"policy.editors_are_named": appears twice`)
+
+    write_file("null", crows.replace(`named": true`, `named": null`))
+    expect run_command("null Ann") == refused(2, `"policy.editors_are_named": is null`)
   })
 }
 
@@ -105,5 +130,13 @@ test "each refusal and its exit code" with scenarios {
     expect run_command("crows Ann --after 3")
       == refused(2, "--after must be a page marker, such as after-20 (see --help)")
     expect run_command("missing Ann") == refused(2, `"missing": no such file or folder`)
+  })
+}
+
+test "lost output has its own exit code" with scenarios {
+  with_tool(() => {
+    process = start_command("crows Ann", has_piped_output: true)
+    process.close_output()
+    expect process.wait_for_exit(1s) == 3
   })
 }

@@ -24,6 +24,32 @@ test "an event whose roles don't fit its kind is refused" {
   expect read(fields) fails json.Error { .. }
 }
 
+test "each kind takes just the roles in README.md's table" {
+  (kind, expected) = each(
+    (Kind.submission, "author"),
+    (Kind.revision, "author"),
+    (Kind.coauthor, "author>author"),
+    (Kind.assignment, "editor>editor"),
+    (Kind.invitation, "editor>reviewer"),
+    (Kind.acceptance, "reviewer"),
+    (Kind.decline, "reviewer"),
+    (Kind.report, "reviewer"),
+    (Kind.comment, "author reviewer editor editor>author editor>reviewer editor>editor"),
+    (Kind.decision(each(Verdict.all)), "editor"),
+    (Kind.recusal, "author reviewer editor"),
+  )
+
+  var allowed = List<Text>()
+  for by in Role.all {
+    if roles_fit(kind, by, none) { allowed.push(by.name) }
+    for to in Role.all {
+      if roles_fit(kind, by, to) { allowed.push("{by.name}>{to.name}") }
+    }
+  }
+
+  expect allowed.join(" ") == expected
+}
+
 test "a person needs an identifier" {
   expect read(`"kind":"recusal","by":{"role":"editor","person":""}`) fails json.Error { .. }
 }
