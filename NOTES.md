@@ -36,4 +36,5 @@ SPEC.md is silent on these. Each has the answer that gives away least, until the
 - A marker isn't tied to a person or a submission. Someone else's counts into your own view, and one
   that's past its end is refused as stale.
 - A page has 20 entries unless the caller asks for another size.
-- The command refuses a file with an unknown field, and prints control characters as U+FFFD.
+- The command refuses a file with an unknown or repeated field. It prints control characters as
+  U+FFFD, except with `--json`, which keeps each text exact.

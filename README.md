@@ -95,34 +95,46 @@ with stand-ins for everyone else. Their earlier markers are refused, and nothing
 An editor or a reviewer who is named as an author is recused by that.
 
 ## What's proved
-These hold for every call of `page` that returns or is refused. src/blinded/guarantees.stet states
-most of them.
+These hold for every call of `page`, which never panics or hangs. src/blinded/guarantees.stet and
+harms.stet state most of them.
 - Removing an event that the viewer may not see changes nothing in their page or refusal. Nor does
-  replacing another person whose name they may not know.
+  replacing another person in a role whose names they may not know.
+- Who may see what follows the table above, under every policy. A viewer gets one entry for each
+  event that they may see, even if two events are alike, and no other entries.
+- An author or a reviewer gets nobody else's private comments or recusals, and no assignments. A
+  reviewer gets no `coauthor` events, no decisions if the policy hides them, and until they accept,
+  only the submission and their own events. A report that's held for a decision leaves no trace
+  before one. An editor who hasn't recused gets the whole history, in order.
 - Where an entry mentions someone as a reviewer, authors and other reviewers don't get the name.
-  Where it mentions someone as an author, reviewers don't. With `editors_are_named: false`, only
-  editors get an editor's name, and a recused person gets no names at all.
-- So a reviewer never gets the name of someone who hasn't been an editor of this paper, and an
-  author never gets that of someone who has only been a reviewer.
-- A viewer is shown the events that they may see, and no others. Unless they're an editor, that
-  excludes other people's private comments and recusals, reports that the policy still holds back,
-  and invitations that it hides.
-- No recusal in the history is missed. After one, no later event or change of policy alters any
-  answer to that person, and markers from before it are refused.
-- Each page goes on from its marker with no gap, and new events don't change a viewer's earlier
-  entries unless they recuse that viewer.
+  Where it mentions someone as an author, reviewers don't. Where it mentions someone as an editor,
+  neither does under `editors_are_named: false`. A recused person gets no names at all.
+- So, texts aside, a reviewer never gets the name of someone who hasn't been an editor of this paper,
+  and an author never gets that of someone who has only been a reviewer.
+- In one view, each hidden person has one stand-in for each role, and shares it with nobody.
+- A person keeps the first role that they were given, so a reviewer who is later named as an editor
+  keeps a reviewer's view.
+- No recusal in the history is missed, and a recused person gets only their own events and the one
+  that recused them. After that, no later event or change of policy alters any answer to them, and
+  markers from before it are refused.
+- Under one policy, a page's marker is accepted later and goes on with no gap or repeat, and new
+  events don't change a viewer's earlier entries, unless they recuse that viewer. A marker reads
+  back from its text.
 
 ### Where the proofs stop
 - **Names are hidden by role, and not by person.** If the editor Ed is later added as a co-author, his
   reviewers still read "Ed (editor) invited You", though what he does as an author is by a stand-in.
   Likewise authors get the name of a reviewer who also acts as an editor or becomes their co-author,
-  but not on that person's report. `editors_are_named: false` hides the names that come from editors.
+  but not on that person's report. With `editors_are_named: false`, reviewers get no names.
 - **Texts and dates are shown as they were recorded,** and a reader may guess a name from them.
+- **The proofs are about the `Page` or the refusal,** and not about how it's printed or how long the
+  call takes. Each call reads the whole history, so hidden events do add to its time and memory.
 
 ## What's only tested
-The rest of the table above, which role a person gets if they're named in several, which editors'
-and co-authors' names are shown, the order of released events and that none is shown twice are
-compared with a separate model, on generated histories. Markers' text, JSON and the command have
-tests of their own, including a history of 205,001 events. Each call reads the whole history.
+The order in which held-back events join a view is compared with a separate model, on generated
+histories. The policy's defaults, which roles each kind of event takes, JSON and the command have
+tests of their own, including a history of 205,001 events.
 
-An event's `by` and `to` are checked against its kind at run time, when it's made or read.
+## What's checked at run time
+An event's `by` and `to` are checked against its kind when it's made or read. So is that an
+identifier isn't empty, and that a page size is at least 1. JSON that breaks one of these is refused,
+and code that does panics.

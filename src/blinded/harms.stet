@@ -1,6 +1,5 @@
-// What must never happen to the people in a review. These claims speak only of the history, the
-// policy and the page. They call none of the library's rules, so they can't move with a mistake in
-// one.
+// What must never happen to the people in a review. The claims here speak only of the history, the
+// policy and the page, so they can't move with a mistake in one of the library's own rules.
 part of views
 
 // An author or a reviewer is shown only these of other people's events.
