@@ -101,10 +101,10 @@ harms.stet state most of them.
   replacing another person in a role whose names they may not know.
 - Who may see what follows the table above, under every policy. A viewer gets one entry for each
   event that they may see, even if two events are alike, and no other entries.
-- An author or a reviewer gets nobody else's private comments or recusals, and no assignments. A
-  reviewer gets no `coauthor` events, no decisions if the policy hides them, and until they accept,
-  only the submission and their own events. A report that's held for a decision leaves no trace
-  before one. An editor who hasn't recused gets the whole history, in order.
+- Apart from the events by or to them, an author or a reviewer who isn't recused gets no private
+  comments, recusals or assignments. Such a reviewer gets no `coauthor` events either, no decisions
+  if the policy hides them, and until they accept, only the submission. A report that's held for a
+  decision leaves no trace before one. An editor who isn't recused gets the whole history, in order.
 - Where an entry mentions someone as a reviewer, authors and other reviewers don't get the name.
   Where it mentions someone as an author, reviewers don't. Where it mentions someone as an editor,
   neither does under `editors_are_named: false`. A recused person gets no names at all.
