@@ -1,4 +1,4 @@
-import ./samples { ann, author, did, ed, editor, first_round, ravi, rosa, sent }
+import ./samples { ann, author, did, ed, editor, first_round, ravi, reviewer, rosa, sent }
 
 const policy = Policy {}
 
@@ -39,6 +39,18 @@ test "a recused person can page through what they keep" {
   first = page(history, policy, "Ravi", size: 4)
   expect first.is_recused and first.total == 5
   expect outline(page(history, policy, "Ravi", first.next)) == "5:conflict"
+}
+
+test "a recusal that was made in another role is shown as the person's own" {
+  history = first_round + [sent(ed, :invitation, reviewer("Ann")), did(reviewer("Ann"), :recusal)]
+  expect page(history, policy, "Ann").entries.last()?.by == Mention { role: :reviewer, name: :you }
+}
+
+test "someone who is recused by becoming an author is told that it was they who were added" {
+  person = each("Ed", "Ravi")
+  last = page(first_round + [sent(ann, :coauthor, author(person))], policy, person).entries.last()
+  expect last?.by == Mention { role: :author, name: :stand_in(1) }
+  expect last?.to == Mention { role: :author, name: :you }
 }
 
 test "someone else's marker shows only the viewer's own entries, or is refused" {
