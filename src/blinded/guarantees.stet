@@ -108,7 +108,7 @@ pub proof fn only_permitted_events_are_shown(
       and Viewer.find(history, person) is some(viewer) {
     every entry in shown.entries {
       at = sources(history, policy, viewer)[entry.number - 1]
-      tells_of(entry, history[at], viewer.party) and may_see(history, at, policy, viewer)
+      tells_of(entry, history[at], viewer) and may_see(history, at, policy, viewer)
     }
   }
 
@@ -125,7 +125,7 @@ pub proof fn only_permitted_events_are_shown(
   }
 }
 
-spec fn tells_of(entry: Entry, event: Event, viewer: Party) -> Bool {
+spec fn tells_of(entry: Entry, event: Event, viewer: Viewer) -> Bool {
   to_fits = match (entry.to, event.to) {
     (some(mention), some(to)) => stands_for(mention, to, viewer)
     (none, none) => true
@@ -136,9 +136,13 @@ spec fn tells_of(entry: Entry, event: Event, viewer: Party) -> Bool {
   is_copy and stands_for(entry.by, event.by, viewer) and to_fits
 }
 
-spec fn stands_for(mention: Mention, party: Party, viewer: Party) -> Bool {
+// "You" is the viewer in their own role, or in any role once they're recused, and never anyone
+// else.
+spec fn stands_for(mention: Mention, party: Party, viewer: Viewer) -> Bool {
+  is_viewer =
+    party.person == viewer.party.person and (party.role == viewer.party.role or viewer.is_recused)
   mention.role == party.role
-    and (mention.name == :you) == (party == viewer)
+    and (mention.name == :you) == is_viewer
     and if mention.name is :real(person) { person == party.person }
 }
 
@@ -157,7 +161,7 @@ pub proof fn permitted_events_are_shown_once(
     permitted = range_list(0, history.size).filter(at => may_see(history, at, policy, viewer))
     is_permutation(places, permitted)
       and shown.entries.size == permitted.size
-      and every i, entry in shown.entries { tells_of(entry, history[places[i]], viewer.party) }
+      and every i, entry in shown.entries { tells_of(entry, history[places[i]], viewer) }
   }
 
   if Viewer.find(history, person) is some(viewer) {

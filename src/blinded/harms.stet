@@ -12,7 +12,7 @@ pub proof fn confidential_events_stay_hidden(
 ) {
   claim if page(history, policy, person, after, size) returns shown and not shown.is_recused {
     every entry in shown.entries {
-      is_own(entry) or match shown.role {
+      is_own(entry, shown.role) or match shown.role {
         :editor => true
         :author => is_for_authors(entry.kind, policy)
         :reviewer => is_for_reviewers(entry.kind, policy)
@@ -25,7 +25,14 @@ pub proof fn confidential_events_stay_hidden(
   }
 }
 
-spec fn is_own(entry: Entry) -> Bool { entry.by.name == :you or entry.to?.name == :you }
+spec fn is_own(entry: Entry, role: Role) -> Bool {
+  you = Mention { role, name: :you }
+  entry.by == you or entry.to == you
+}
+
+spec fn viewer_of(shown: Page, person: Person) -> Viewer {
+  Viewer { party: Party { role: shown.role, person }, is_recused: shown.is_recused }
+}
 
 spec fn is_for_authors(kind: Kind, policy: Policy) -> Bool {
   match kind {
@@ -86,7 +93,7 @@ pub proof fn editors_miss_nothing(
       and shown.role == :editor
       and not shown.is_recused {
     shown.total == history.size and every entry in shown.entries {
-      tells_of(entry, history[entry.number - 1], Party { role: :editor, person })
+      tells_of(entry, history[entry.number - 1], viewer_of(shown, person))
         and every mention in mentions(entry) { mention.name is not :stand_in(_) }
     }
   }
@@ -107,7 +114,7 @@ pub proof fn a_reviewer_has_to_accept(
   claim if page(history, policy, person, after, size) returns shown
       and shown.role == :reviewer
       and not shown.is_recused {
-    every entry in shown.entries { is_own(entry) or entry.kind == :submission }
+    every entry in shown.entries { is_own(entry, shown.role) or entry.kind == :submission }
   }
 
   if Viewer.find(history, person) is some(viewer) {
@@ -207,14 +214,28 @@ pub proof fn a_conflict_of_interest_closes_the_review(
   claim if page(history, policy, person, after, size) returns shown and shown.is_recused {
     every entry in shown.entries {
       if entry.number < shown.total {
-        is_own(entry)
+        is_own(entry, shown.role)
       } else {
         any event in history {
-          tells_of(entry, event, Party { role: shown.role, person })
+          tells_of(entry, event, viewer_of(shown, person))
             and is_conflict(event, person, shown.role)
         }
       }
     }
+  }
+}
+
+// A recused person is told nothing about other people alone. Every entry mentions them as "you", so
+// they can't take what recused them for someone else's conflict of interest.
+pub proof fn a_recused_view_is_all_about_you(
+  history: [Event],
+  policy: Policy,
+  person: Person,
+  after: Marker?,
+  size: PageSize,
+) {
+  claim if page(history, policy, person, after, size) returns shown and shown.is_recused {
+    every entry in shown.entries { entry.by.name == :you or entry.to?.name == :you }
   }
 }
 

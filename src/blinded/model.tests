@@ -123,12 +123,17 @@ fn model_is_named(sight: Sight, policy: Policy, role: Role) -> Bool {
   not sight.is_recused and (by_role or (role == :editor and policy.editors_are_named))
 }
 
+fn model_is_you(sight: Sight, party: Party) -> Bool {
+  if sight.is_recused { party.person == sight.me.person } else { party == sight.me }
+}
+
 fn model_mention(sight: Sight, policy: Policy, seen: [Party], party: Party) -> Mention {
   role = party.role
-  if party == sight.me { return Mention { role, name: :you } }
+  if model_is_you(sight, party) { return Mention { role, name: :you } }
   if model_is_named(sight, policy, role) { return Mention { role, name: :real(party.person) } }
   first = seen.find(party) else panic("the party is in a visible event")
-  earlier = Set.of(seen[..first].filter(other => other.role == role and other != sight.me))
+  earlier =
+    Set.of(seen[..first].filter(other => other.role == role and not model_is_you(sight, other)))
   Mention { role, name: :stand_in(earlier.size + 1) }
 }
 
