@@ -31,7 +31,8 @@ SPEC.md is silent on these. Each has the answer that gives away least, until the
 - Events aren't checked against each other, so a report with no invitation, or dates out of order,
   are shown like any others. An error there could betray a hidden event.
 - An event that names a person in a role other than their own is treated as someone else's. So an
-  author who is invited to review by mistake doesn't see the invitation as theirs.
+  author who is invited to review by mistake doesn't see the invitation as theirs. But in the events
+  that a recused person keeps, they're "You" in every role.
 - A comment to one author, or from one, is hidden from the other authors.
 - A marker isn't tied to a person or a submission. Someone else's counts into your own view, and one
   that's past its end is refused as stale.

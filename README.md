@@ -114,8 +114,8 @@ harms.stet state most of them.
 - A person keeps the first role that they were given, so a reviewer who is later named as an editor
   keeps a reviewer's view.
 - No recusal in the history is missed, and a recused person gets only their own events and the one
-  that recused them. After that, no later event or change of policy alters any answer to them, and
-  markers from before it are refused.
+  that recused them, each with them as "You". After that, no later event or change of policy alters
+  any answer to them, and markers from before it are refused.
 - Under one policy, a page's marker is accepted later and goes on with no gap or repeat, and new
   events don't change a viewer's earlier entries, unless they recuse that viewer. A marker reads
   back from its text.

@@ -80,7 +80,7 @@ fn Cast.mention(edit self, party: Party, policy: Policy, viewer: Viewer) -> Ment
   claim is_mention_of(result, party, @people(party.role), policy, viewer)
 
   role = party.role
-  if party == viewer.party { return Mention { role, name: :you } }
+  if viewer.recognizes(party) { return Mention { role, name: :you } }
   if knows_names(viewer, role, policy) { return Mention { role, name: :real(party.person) } }
 
   number = match role {

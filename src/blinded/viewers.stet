@@ -35,6 +35,12 @@ internal fn Viewer.find(history: [Event], person: Person) -> Viewer? {
   Viewer { party, is_recused: history.any(event => recuses(event, party)) }
 }
 
+// Whether the viewer is shown this party as "you". An event in a second role counts as someone
+// else's, except in a recused view, where it may be the very one that recused them.
+internal fn Viewer.recognizes(self, party: Party) -> Bool {
+  party.person == @party.person and (party.role == @party.role or @is_recused)
+}
+
 internal spec fn is_first_to_name(history: [Event], at: Int, person: Person) -> Bool {
   require 0 <= at < history.size
 

@@ -38,16 +38,17 @@ spec fn is_mention_of(
   viewer: Viewer,
 ) -> Bool {
   mention.role == party.role and match mention.name {
-    :you => party == viewer.party
-    :real(person) =>
-      party != viewer.party and knows_names(viewer, party.role, policy) and person == party.person
+    :you => viewer.recognizes(party)
+    :real(person) => not viewer.recognizes(party)
+      and knows_names(viewer, party.role, policy)
+      and person == party.person
     :stand_in(number) =>
       is_stranger(party, policy, viewer) and people.find(party.person) == number - 1
   }
 }
 
 spec fn is_stranger(party: Party, policy: Policy, viewer: Viewer) -> Bool {
-  party != viewer.party and not knows_names(viewer, party.role, policy)
+  not viewer.recognizes(party) and not knows_names(viewer, party.role, policy)
 }
 
 // The people in one role who need stand-ins, in the order that these events first name them.
