@@ -60,8 +60,11 @@ and read back with `Marker.parse`. The last page's marker later finds whatever i
 Your software has to:
 - sign the person in, and give each person one identifier, always spelled the same way
 - record only true events, oldest first, never change them, and pass the current history each time
-- check texts for names, since a text is shown as it was written
-- start paging again if it changes the policy, which can renumber a view
+- check texts for names, since a text is shown as it was written. If the policy shows invitations to
+  authors, they read the text of each invitation and decline too
+- read a policy with `json.decode_strict`, since `json.decode` skips a misspelled rule, and the
+  default may show what the rule meant to hide
+- start paging again if it changes the policy, since an old marker may then skip or repeat entries
 
 ### Who sees what
 The first event that names a person gives them their role. Editors see every event, and everyone
@@ -80,7 +83,8 @@ sees those that are `by` or `to` them in that role. For the rest:
 | `decision` (`accept`, `revise` or `reject`) | editor | yes | `reviewers_see_decisions`* |
 | `recusal` | the person who steps aside | no | no |
 
-\* Only while they've accepted an invitation and not since declined. They catch up when they accept.
+\* Only once they've accepted, when they catch up. After a `decline` they keep what they had, and get
+no more unless they accept again. An `acceptance` counts even if there was no invitation.
 
 The policy's three timings are each `hidden`, `at_once` or `after_decision`, which means with the next
 decision that the viewer sees. By default invitations are hidden, reports come after a decision,
@@ -96,7 +100,7 @@ An editor or a reviewer who is named as an author is recused by that.
 
 ## What's proved
 These hold for every call of `page`, which never panics or hangs. src/blinded/guarantees.stet and
-harms.stet state most of them.
+harms.stet state most of them. A viewer is an author, a reviewer or an editor by their first role.
 - Removing an event that the viewer may not see changes nothing in their page or refusal. Nor does
   replacing another person in a role whose names they may not know.
 - Who may see what follows the table above, under every policy. A viewer gets one entry for each
@@ -121,10 +125,14 @@ harms.stet state most of them.
   back from its text.
 
 ### Where the proofs stop
+- **Someone who is first named as an editor isn't blinded when they review.** One comment to Sam as an
+  editor is enough. If he's then invited to review, he still reads every name, report and comment.
 - **Names are hidden by role, and not by person.** If the editor Ed is later added as a co-author, his
   reviewers still read "Ed (editor) invited You", though what he does as an author is by a stand-in.
   Likewise authors get the name of a reviewer who also acts as an editor or becomes their co-author,
   but not on that person's report. With `editors_are_named: false`, reviewers get no names.
+- **A recusal counts from its place in the history, whatever its date,** and only for the identifier
+  that it gives. A recusal by "ed" leaves "Ed" his whole view, with no warning.
 - **Texts and dates are shown as they were recorded,** and a reader may guess a name from them.
 - **The proofs are about the `Page` or the refusal,** and not about how it's printed or how long the
   call takes. Each call reads the whole history, so hidden events do add to its time and memory.

@@ -1,5 +1,6 @@
 // What a journal chooses to show. No choice here can reveal an author's name to a reviewer, a
-// reviewer's name to an author, or a private comment to a third person.
+// reviewer's name to an author, or a private comment to a third person. But an event that's shown
+// comes with its text, which may hold a name.
 import json { Json }
 import ./events { Event, Kind, Party, Role }
 
