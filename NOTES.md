@@ -1,19 +1,31 @@
 # Notes
 
 ## Open questions
-SPEC.md is silent on these. Each has the answer that gives away least, until the owner decides.
+SPEC.md doesn't settle these. Each says what the program does until the owner decides.
 
+- **Should an editor who goes on to review lose the editor's view?** They don't, even if their only
+  part as an editor was to get one comment. So that reviewer reads the authors' names and the other
+  reports, which is an exception to rule 2. They could count as recused instead, but then an editor
+  who writes a report would lose the paper.
 - **Should names in free text be removed?** They aren't: a signed report is shown as it was written.
   Blanking a name would itself tell the reader that its owner is involved, as in "see [Reviewer 1]
   et al., 2019". The journal has to check texts before it records them.
+- **Should authors who see invitations get their texts?** They do, so `invitations_to_authors` shows
+  them "Dear Ravi", or a reason for declining. Those entries could have no text instead.
+- **Should an acceptance need an invitation?** It doesn't. Someone who was never invited, or who
+  declined, gets the released reports once an acceptance is recorded. It could count only after an
+  open invitation, but then a journal would have to record every one.
+- **Should a marker be refused after a change of policy?** It isn't, so an author can page past a
+  report that the new policy shows, with no warning. A marker could carry the policy instead.
 - **Should a recused person who is also an author keep an author's view?** They don't. An editor or
   a reviewer who becomes an author counts as recused too, since they could match the stand-ins with
-  what they knew before.
+  what they knew before. And an author who is invited to review her own paper, and recuses, never
+  sees its decision. She could keep her view, since she has only ever had an author's.
 - **Should someone with two roles be hidden in both?** They aren't: reviewers still read "Ed (editor)"
   after Ed becomes a co-author, and authors read the name of a reviewer who also acts as an editor.
   Nothing links the name to the hidden role. A name that vanished would, and would break rule 1.
 - **Can a reviewer become the paper's editor?** They keep a reviewer's view, so that they don't learn
-  the authors' names. An editor who writes a report keeps an editor's view.
+  the authors' names. So they don't get the comments that are sent to them as its editor.
 - **Should a recused reviewer's report be withheld?** It's released like any other. The recusal is
   hidden from authors, so it mustn't change what they get.
 
@@ -38,4 +50,4 @@ SPEC.md is silent on these. Each has the answer that gives away least, until the
   that's past its end is refused as stale.
 - A page has 20 entries unless the caller asks for another size.
 - The command refuses a file with an unknown or repeated field. It prints control characters as
-  U+FFFD, except with `--json`, which keeps each text exact.
+  U+FFFD, even tabs and direction marks, except with `--json`, which keeps each text exact.
