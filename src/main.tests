@@ -1,5 +1,6 @@
 // These tests run the real main on a simulated machine.
 import server/scenarios { CommandResult, run_command, start_command, write_file }
+import ./blinded/samples { signed_round }
 
 const crows: [u8] = embed "../examples/crows.json"
 
@@ -8,6 +9,10 @@ fn with_tool(scene: fn()) {
     write_file("crows", crows)
     scene()
   })
+}
+
+fn write_history(name: Str, events: [Event], policy: Policy = Policy {}) {
+  write_file(name, json.encode(Submission { policy, events }))
 }
 
 fn printed(lines: Str) -> CommandResult { CommandResult { stdout: lines + "\n" } }
@@ -81,6 +86,33 @@ test "a page as JSON" with scenarios {
         + `"kind":"submission","by":{"role":"author","name":{"stand_in":1}},`
         + `"text":"Tool use in urban crows"}],"total":7,"has_more":true,"next":"after-1"}`
     )
+  })
+}
+
+test "an author follows the search for reviewers, and reads none of their names" with scenarios {
+  policy = Policy { invitations_to_authors: each(:at_once, :after_decision) }
+  with_tool(() => {
+    write_history("signed", signed_round, policy)
+    expect run_command("signed Ann") == printed("""
+      Author's view, 7 events
+      1. 2027-01-04 You submitted the paper
+         | Crows
+      2. 2027-01-04 Eve (editor) invited Reviewer 1
+      3. 2027-01-04 Reviewer 1 declined to review
+      4. 2027-01-04 Eve (editor) invited Reviewer 2
+      5. 2027-01-04 Reviewer 2 agreed to review
+      6. 2027-01-04 Reviewer 2 reported
+         | Sound
+      7. 2027-01-04 Eve (editor) decided: revise
+         | Please revise
+      """)
+
+    var unwritten = signed_round
+    for at in 1..5 { unwritten[at].text = "" }
+    write_history("unwritten", unwritten, policy)
+    as_json = run_command("signed Ann --json")
+    expect as_json.exit_code == 0 and as_json == run_command("unwritten Ann --json")
+    expect not as_json.stdout.contains("Ruth") and not as_json.stdout.contains("Ravi")
   })
 }
 

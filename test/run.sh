@@ -41,6 +41,13 @@ if grep -E 'rev[0-9]|Ann' reviewer; then echo "the reviewer's view leaks"; exit 
 grep -vE '"(invitation|acceptance|comment)"' long.json > purged.json
 "$PROGRAM" purged.json Ann | cmp - author
 
+# Nor do the texts of invitations and replies, when the policy shows her those events.
+sed '1s/^{/{"policy":{"invitations_to_authors":"at_once"},/' long.json > open.json
+sed -E '/"(invitation|acceptance)"/s/}$/,"text":"secret"}/' open.json > signed.json
+"$PROGRAM" open.json Ann > follower
+expect_line follower "Author's view, 155,001 events"
+"$PROGRAM" signed.json Ann | cmp - follower
+
 code=0
 "$PROGRAM" long.json Zed > outsider 2> /dev/null || code=$?
 [ "$code" = 1 ]

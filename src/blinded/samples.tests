@@ -44,3 +44,14 @@ pub const first_round: List<Event> = [
   did(ed, :decision(:revise), "verdict"),
   did(abe, :revision, "second-draft"),
 ]
+
+// A review whose invitations and replies name the reviewers, as real ones do.
+pub const signed_round: List<Event> = [
+  did(ann, :submission, "Crows"),
+  sent(eve, :invitation, ruth, "Dear Ruth"),
+  did(ruth, :decline, "Ask Ravi"),
+  sent(eve, :invitation, ravi, "Dear Ravi"),
+  did(ravi, :acceptance, "Gladly, Ravi"),
+  did(ravi, :report, "Sound"),
+  did(eve, :decision(:revise), "Please revise"),
+]

@@ -1,4 +1,6 @@
-import ./samples { ann, author, did, ed, editor, first_round, ravi, reviewer, rosa, sent }
+import ./samples {
+  ann, author, did, ed, editor, first_round, ravi, reviewer, rosa, sent, signed_round,
+}
 
 const policy = Policy {}
 
@@ -51,6 +53,21 @@ test "someone who is recused by becoming an author is told that it was they who 
   last = page(first_round + [sent(ann, :coauthor, author(person))], policy, person).entries.last()
   expect last?.by == Mention { role: :author, name: :stand_in(1) }
   expect last?.to == Mention { role: :author, name: :you }
+}
+
+test "an author gets invitations and their replies with no text" {
+  shown =
+    page(signed_round, Policy { invitations_to_authors: each(:at_once, :after_decision) }, "Ann")
+  expect outline(shown) == "1:Crows 2: 3: 4: 5: 6:Sound 7:Please revise"
+}
+
+test "an editor, and the reviewer whom it's by or to, get the text of an invitation or a reply" {
+  open = Policy { invitations_to_authors: :at_once }
+  expect outline(page(signed_round, open, "Ravi"))
+    == "1:Crows 2:Dear Ravi 3:Gladly, Ravi 4:Sound 5:Please revise"
+  expect outline(page(signed_round, open, "Ruth")) == "1:Crows 2:Dear Ruth 3:Ask Ravi"
+  expect outline(page(signed_round, open, "Eve"))
+    == "1:Crows 2:Dear Ruth 3:Ask Ravi 4:Dear Ravi 5:Gladly, Ravi 6:Sound 7:Please revise"
 }
 
 test "someone else's marker shows only the viewer's own entries, or is refused" {
