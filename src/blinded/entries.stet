@@ -6,6 +6,7 @@ import json { Json }
 import time
 import ./events { Event, Kind, Party, Person, Role }
 import ./policies { Policy }
+import ./proofs/letters { differ_only_in_letters, is_letter }
 import ./proofs/swaps { Swap }
 import ./viewers { Viewer }
 

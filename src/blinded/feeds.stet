@@ -4,6 +4,7 @@ part proofs/feeds, proofs/sources
 
 import ./events { Event, Party }
 import ./policies { Policy }
+import ./proofs/letters { differ_only_in_letters }
 import ./proofs/swaps { Swap }
 import ./viewers { Viewer, kept_after_recusal, kept_events, recuses }
 

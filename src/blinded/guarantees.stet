@@ -132,7 +132,9 @@ spec fn tells_of(entry: Entry, event: Event, viewer: Viewer) -> Bool {
     else => false
   }
 
-  is_copy = entry.date == event.date and entry.kind == event.kind and entry.text == event.text
+  // An author gets a letter with no text, and every other text is as it was written.
+  text = if viewer.party.role == :author and is_letter(event.kind) { "" } else { event.text }
+  is_copy = entry.date == event.date and entry.kind == event.kind and entry.text == text
   is_copy and stands_for(entry.by, event.by, viewer) and to_fits
 }
 

@@ -81,6 +81,37 @@ pub proof fn no_report_is_read_early(
   }
 }
 
+// Whatever an invitation or a reply says, an author's answer is the same. So no greeting, signature
+// or suggestion of a colleague can tell them who a reviewer is.
+pub proof fn letters_tell_an_author_nothing(
+  history: [Event],
+  reworded: [Event],
+  policy: Policy,
+  person: Person,
+  after: Marker?,
+  size: PageSize,
+) {
+  require differ_only_in_letters(history, reworded)
+
+  claim if page(history, policy, person) returns first and first.role == :author {
+    answer(history, policy, person, after, size) == answer(reworded, policy, person, after, size)
+  }
+
+  prove Viewer.find(history, person) == Viewer.find(reworded, person)
+
+  if Viewer.find(history, person) is some(viewer) and viewer.party.role == :author {
+    feeds.sources_ignore_letters(history, reworded, policy, viewer)
+    feeds.sources_are_exact(history, policy, viewer)
+    feeds.sources_are_exact(reworded, policy, viewer)
+    entries.blind_ignores_letters(
+      visible(history, policy, viewer),
+      visible(reworded, policy, viewer),
+      policy,
+      viewer,
+    )
+  }
+}
+
 // An editor can't overlook anything: their view is the history, in its order.
 pub proof fn editors_miss_nothing(
   history: [Event],

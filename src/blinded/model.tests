@@ -137,6 +137,10 @@ fn model_mention(sight: Sight, policy: Policy, seen: [Party], party: Party) -> M
   Mention { role, name: :stand_in(earlier.size + 1) }
 }
 
+fn model_has_text(sight: Sight, kind: Kind) -> Bool {
+  (sight.me.role, kind) is not (:author, :invitation | :acceptance | :decline)
+}
+
 fn model_entries(history: [Event], policy: Policy, sight: Sight) -> List<Entry> {
   seen = sight.positions.flat_map(at => parties(history[at]))
   List.filled_by(sight.positions.size, index => {
@@ -147,7 +151,7 @@ fn model_entries(history: [Event], policy: Policy, sight: Sight) -> List<Entry> 
       kind: event.kind,
       by: model_mention(sight, policy, seen, event.by),
       to: event.to.map(to => model_mention(sight, policy, seen, to)),
-      text: event.text,
+      text: if model_has_text(sight, event.kind) { event.text } else { "" },
     }
   })
 }
@@ -216,7 +220,7 @@ test "the pages add up to the model's view" (world: World, policy: Policy, size:
   }
 }
 
-test "dropping every hidden event and renaming every hidden person changes no answer" (
+test "dropping every hidden event and changing every hidden name and text changes no answer" (
   world: World,
   policy: Policy,
   after: (SmallSize, Bool)?,
@@ -230,7 +234,8 @@ test "dropping every hidden event and renaming every hidden person changes no an
       for at in sight.positions.sorted() {
         event = history[at]
         to = event.to.map(party => disguised(party, sight, policy))
-        other.push(Event { ..event, by: disguised(event.by, sight, policy), to })
+        text: Text = if model_has_text(sight, event.kind) { event.text } else { "Dear Sam" }
+        other.push(Event { ..event, by: disguised(event.by, sight, policy), to, text })
       }
     }
 

@@ -12,7 +12,8 @@ internal spec fn is_entry_for(
 
   event = events[at]
   so_far = events[..at + 1]
-  is_copy = entry.date == event.date and entry.kind == event.kind and entry.text == event.text
+  text = if viewer.party.role == :author and is_letter(event.kind) { "" } else { event.text }
+  is_copy = entry.date == event.date and entry.kind == event.kind and entry.text == text
   by_fits = is_mention_of(
     entry.by,
     event.by,
@@ -89,6 +90,45 @@ internal proof fn recused_ignore_policy(
       strangers(events[..at + 1], role, one, viewer)
         == strangers(events[..at + 1], role, other, viewer)
     }
+  }
+}
+
+// An author's entries are the same whatever the letters say.
+internal proof fn blind_ignores_letters(
+  events: [Event],
+  reworded: [Event],
+  policy: Policy,
+  viewer: Viewer,
+) {
+  require differ_only_in_letters(events, reworded), viewer.party.role == :author
+
+  claim blind(events, policy, viewer) == blind(reworded, policy, viewer)
+
+  prove every at in 0..events.size {
+    every role: Role {
+      strangers(events[..at + 1], role, policy, viewer)
+        == strangers(reworded[..at + 1], role, policy, viewer)
+    }
+  } by {
+    strangers_ignore_letters(events[..at + 1], reworded[..at + 1], policy, viewer)
+  }
+}
+
+proof fn strangers_ignore_letters(
+  events: [Event],
+  reworded: [Event],
+  policy: Policy,
+  viewer: Viewer,
+) {
+  require differ_only_in_letters(events, reworded)
+
+  claim every role: Role {
+    strangers(events, role, policy, viewer) == strangers(reworded, role, policy, viewer)
+  }
+
+  if events.size > 0 {
+    at = events.size - 1
+    strangers_ignore_letters(events[..at], reworded[..at], policy, viewer)
   }
 }
 

@@ -136,3 +136,37 @@ proof fn permitted_once(history: [Event], size: Int, at: Int, policy: Policy, vi
 
   if size > 0 { permitted_once(history, size - 1, at, policy, viewer) }
 }
+
+// What the letters say has no bearing on which events are shown.
+internal proof fn sources_ignore_letters(
+  history: [Event],
+  reworded: [Event],
+  policy: Policy,
+  viewer: Viewer,
+) {
+  require differ_only_in_letters(history, reworded)
+
+  claim sources(history, policy, viewer) == sources(reworded, policy, viewer)
+
+  party = viewer.party
+  spec end = history.find_where(event => recuses(event, party))
+  prove reworded.find_where(event => recuses(event, party)) == end
+  places_ignore_letters(history, reworded, policy, party)
+  if end is some(at) {
+    places_ignore_letters(history[..at], reworded[..at], policy, party)
+  }
+}
+
+proof fn places_ignore_letters(history: [Event], reworded: [Event], policy: Policy, viewer: Party) {
+  require differ_only_in_letters(history, reworded)
+
+  claim own_places(history, viewer) == own_places(reworded, viewer)
+  claim is_engaged(history, viewer) == is_engaged(reworded, viewer)
+  claim places_after(history, policy, viewer) == places_after(reworded, policy, viewer)
+
+  if history.size > 0 {
+    at = history.size - 1
+    places_ignore_letters(history[..at], reworded[..at], policy, viewer)
+    prove policy.access(viewer, history[at]) == policy.access(viewer, reworded[at])
+  }
+}
