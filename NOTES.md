@@ -10,8 +10,6 @@ SPEC.md doesn't settle these. Each says what the program does until the owner de
 - **Should names in free text be removed?** They aren't: a signed report is shown as it was written.
   Blanking a name would itself tell the reader that its owner is involved, as in "see [Reviewer 1]
   et al., 2019". The journal has to check texts before it records them.
-- **Should authors who see invitations get their texts?** They do, so `invitations_to_authors` shows
-  them "Dear Ravi", or a reason for declining. Those entries could have no text instead.
 - **Should an acceptance need an invitation?** It doesn't. Someone who was never invited, or who
   declined, gets the released reports once an acceptance is recorded. It could count only after an
   open invitation, but then a journal would have to record every one.
@@ -38,6 +36,7 @@ SPEC.md doesn't settle these. Each says what the program does until the owner de
 4. Once I've recused, I learn nothing further, whatever happens later and whichever marker I saved.
 5. I'm shown everything that I may see, once, as I turn the pages, and new events don't renumber
    what I've read.
+6. Nothing that an author gets depends on the text of an invitation, an acceptance or a decline.
 
 ## Other rules
 - Events aren't checked against each other, so a report with no invitation, or dates out of order,

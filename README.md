@@ -60,8 +60,7 @@ and read back with `Marker.parse`. The last page's marker later finds whatever i
 Your software has to:
 - sign the person in, and give each person one identifier, always spelled the same way
 - record only true events, oldest first, never change them, and pass the current history each time
-- check texts for names, since a text is shown as it was written. If the policy shows invitations to
-  authors, they read the text of each invitation and decline too
+- check texts for names, since a text that's shown is as it was written
 - read a policy with `json.decode_strict`, since `json.decode` skips a misspelled rule, and the
   default may show what the rule meant to hide
 - start paging again if it changes the policy, since an old marker may then skip or repeat entries
@@ -76,8 +75,8 @@ sees those that are `by` or `to` them in that role. For the rest:
 | `revision` | author | yes | yes* |
 | `coauthor` | author, author | yes | no |
 | `assignment` | editor, editor | no | no |
-| `invitation` | editor, reviewer | `invitations_to_authors` | no |
-| `acceptance`, `decline` | reviewer | `invitations_to_authors` | no |
+| `invitation` | editor, reviewer | `invitations_to_authors`, with no text | no |
+| `acceptance`, `decline` | reviewer | `invitations_to_authors`, with no text | no |
 | `report` | reviewer | `reports_to_authors` | `reports_to_other_reviewers`* |
 | `comment` | anyone, to the editors; or editor, anyone | no | no |
 | `decision` (`accept`, `revise` or `reject`) | editor | yes | `reviewers_see_decisions`* |
@@ -114,6 +113,8 @@ harms.stet state most of them. A viewer is an author, a reviewer or an editor by
   neither does under `editors_are_named: false`. A recused person gets no names at all.
 - So, texts aside, a reviewer never gets the name of someone who hasn't been an editor of this paper,
   and an author never gets that of someone who has only been a reviewer.
+- An author gets each invitation, acceptance and decline with an empty text, and the same page or
+  refusal whatever those texts say. Every other entry, in anyone's view, has its event's text.
 - In one view, each hidden person has one stand-in for each role, and shares it with nobody.
 - A person keeps the first role that they were given, so a reviewer who is later named as an editor
   keeps a reviewer's view.

@@ -1,5 +1,6 @@
-// Numbers a viewer's events, and replaces the names that they may not know. This module is given
-// only the visible events, so it has nothing hidden that it could count.
+// Numbers a viewer's events, replaces the names that they may not know, and leaves out the texts
+// that they may not read. This module is given only the visible events, so it has nothing hidden
+// that it could count.
 part proofs/entries
 
 import json { Json }
@@ -42,6 +43,11 @@ internal fn knows_names(viewer: Viewer, role: Role, policy: Policy) -> Bool {
   }
 }
 
+// Invitations greet a reviewer by name, and replies are signed or suggest a colleague.
+fn gets_text(viewer: Viewer, kind: Kind) -> Bool {
+  viewer.party.role != :author or kind is not :invitation | :acceptance | :decline
+}
+
 internal fn blind(visible: [Event], policy: Policy, viewer: Viewer) -> List<Entry> {
   claim result.size == visible.size
   claim every at, entry in result { is_entry_for(entry, visible, at, policy, viewer) }
@@ -62,7 +68,7 @@ internal fn blind(visible: [Event], policy: Policy, viewer: Viewer) -> List<Entr
       kind: event.kind,
       by,
       to,
-      text: event.text,
+      text: if gets_text(viewer, event.kind) { event.text } else { "" },
     })
   }
 

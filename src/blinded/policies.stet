@@ -1,13 +1,13 @@
 // What a journal chooses to show. No choice here can reveal an author's name to a reviewer, a
-// reviewer's name to an author, or a private comment to a third person. But an event that's shown
-// comes with its text, which may hold a name.
+// reviewer's name to an author, or a private comment to a third person. But a text that's shown is
+// as it was written, and may hold a name.
 import json { Json }
 import ./events { Event, Kind, Party, Role }
 
 pub type Timing = hidden | after_decision | at_once
 
 pub data Policy {
-  // This covers the replies to invitations too.
+  // This covers the replies to invitations too. Authors get the text of neither.
   invitations_to_authors: Timing = :hidden,
   reports_to_authors: Timing = :after_decision,
   reports_to_other_reviewers: Timing = :after_decision,
