@@ -1,6 +1,6 @@
 // These tests run the real main on a simulated machine.
 import server/scenarios { CommandResult, run_command, start_command, write_file }
-import ./blinded/samples { signed_round }
+import ./blinded/samples { ann, author, did, ed, editor, eve, reviewer, sent, signed_round }
 
 const crows: [u8] = embed "../examples/crows.json"
 
@@ -116,6 +116,115 @@ test "an author follows the search for reviewers, and reads none of their names"
   })
 }
 
+fn signed_round_with(at: Int, events: [Event]) -> List<Event> {
+  signed_round[..at] + events + signed_round[at..]
+}
+
+const mistaken_invitation: List<Event> = [
+  sent(eve, :invitation, reviewer("Ann"), "Dear Ann"),
+  did(reviewer("Ann"), :recusal, "My own paper"),
+]
+
+const decided_view = """
+  Author's view, 3 events
+  1. 2027-01-04 You submitted the paper
+     | Crows
+  2. 2027-01-04 Reviewer 1 reported
+     | Sound
+  3. 2027-01-04 Eve (editor) decided: revise
+     | Please revise
+  """
+
+const stale = "that marker doesn't fit this person's view, so start again without it"
+
+test "an author who recuses as an editor gets her decision, and editors see it all" with scenarios {
+  with_tool(() => {
+    events = [sent(eve, :assignment, editor("Ann")), did(editor("Ann"), :recusal)]
+    write_history("aside", signed_round_with(1, events))
+    expect run_command("aside Ann") == printed(decided_view)
+    expect run_command("aside Eve --after after-2 --size 1") == printed("""
+      Editor's view, 9 events
+      3. 2027-01-04 Ann (editor) recused
+      More with --after after-3
+      """)
+  })
+}
+
+test "an author who recuses as a reviewer gets her decision, and her markers work" with scenarios {
+  with_tool(() => {
+    write_history("aside", signed_round_with(1, mistaken_invitation))
+    expect run_command("aside Ann") == printed(decided_view)
+    expect run_command("aside Ann --after after-1") == printed("""
+      Author's view, 3 events
+      2. 2027-01-04 Reviewer 1 reported
+         | Sound
+      3. 2027-01-04 Eve (editor) decided: revise
+         | Please revise
+      """)
+    expect run_command("aside Ann --after recused-1") == refused(1, stale)
+  })
+}
+
+test "an author sees her invitation as a stranger's, and not her recusal from it" with scenarios {
+  with_tool(() => {
+    policy = Policy { invitations_to_authors: :at_once }
+    write_history("aside", signed_round_with(1, mistaken_invitation), policy)
+    expect run_command("aside Ann") == printed("""
+      Author's view, 8 events
+      1. 2027-01-04 You submitted the paper
+         | Crows
+      2. 2027-01-04 Eve (editor) invited Reviewer 1
+      3. 2027-01-04 Eve (editor) invited Reviewer 2
+      4. 2027-01-04 Reviewer 2 declined to review
+      5. 2027-01-04 Eve (editor) invited Reviewer 3
+      6. 2027-01-04 Reviewer 3 agreed to review
+      7. 2027-01-04 Reviewer 3 reported
+         | Sound
+      8. 2027-01-04 Eve (editor) decided: revise
+         | Please revise
+      """)
+  })
+}
+
+test "only her recusal as an author closes an author's view" with scenarios {
+  with_tool(() => {
+    write_history("closed", signed_round_with(1, mistaken_invitation + [did(ann, :recusal)]))
+    expect run_command("closed Ann") == printed("""
+      Author's view (recused), 2 events
+      1. 2027-01-04 You submitted the paper
+         | Crows
+      2. 2027-01-04 You recused
+      """)
+    expect run_command("closed Ann --after after-1") == refused(1, stale)
+  })
+}
+
+test "an editor who joins the authors and then steps aside stays recused" with scenarios {
+  with_tool(() => {
+    events = [sent(eve, :assignment, ed), sent(ann, :coauthor, author("Ed")), did(ed, :recusal)]
+    write_history("closed", signed_round_with(1, events))
+    expect run_command("closed Ed") == printed("""
+      Editor's view (recused), 2 events
+      1. 2027-01-04 Editor 1 assigned You
+      2. 2027-01-04 Author 1 added You
+      """)
+  })
+}
+
+test "a reviewer who recuses as an editor is recused" with scenarios {
+  with_tool(() => {
+    write_history("closed", signed_round_with(5, [did(editor("Ravi"), :recusal)]))
+    expect run_command("closed Ravi") == printed("""
+      Reviewer's view (recused), 3 events
+      1. 2027-01-04 Editor 1 invited You
+         | Dear Ravi
+      2. 2027-01-04 You agreed to review
+         | Gladly, Ravi
+      3. 2027-01-04 You recused
+      """)
+  })
+}
+
 test "the file's policy is applied, and a misspelled rule is refused" with scenarios {
   with_tool(() => {
     write_file("anonymous", crows.replace(`named": true`, `named": false`))
@@ -156,8 +265,7 @@ test "a name or a text can't forge an entry or control the terminal" with scenar
 test "each refusal and its exit code" with scenarios {
   with_tool(() => {
     expect run_command("crows Zed") == refused(1, "that person has no part in this submission")
-    expect run_command("crows Ed --after after-1")
-      == refused(1, "that marker doesn't fit this person's view, so start again without it")
+    expect run_command("crows Ed --after after-1") == refused(1, stale)
     expect run_command("crows Ann --size 0") == refused(2, "--size must be at least 1 (see --help)")
     expect run_command("crows Ann --after 3")
       == refused(2, "--after must be a page marker, such as after-20 (see --help)")
