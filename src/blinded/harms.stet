@@ -229,8 +229,32 @@ pub proof fn a_role_never_changes(
   }
 }
 
-// Whoever has stepped aside, or has joined the authors from the other side, counts as recused, and
-// nobody else does. They get only their own events, and the last, which is what recused them.
+// It costs an author nothing to step aside from judging her own paper, and gains her nothing. Every
+// answer is what it would have been without that recusal.
+pub proof fn an_author_can_step_aside_from_judging(
+  history: [Event],
+  at: Int,
+  purged: [Event],
+  policy: Policy,
+  person: Person,
+  after: Marker?,
+  size: PageSize,
+) {
+  require 0 <= at < history.size, purged == history.without(at)
+  require history[at].kind == :recusal, history[at].by.role is :reviewer | :editor
+
+  claim if page(history, policy, person) returns first and first.role == :author {
+    answer(history, policy, person, after, size) == answer(purged, policy, person, after, size)
+  }
+
+  if Viewer.find(history, person) is some(viewer) and not may_see(history, at, policy, viewer) {
+    hidden_events_leave_no_trace(history, at, purged, policy, person, after, size)
+  }
+}
+
+// An author who has stepped aside as an author counts as recused. So does anyone else who has
+// stepped aside in any role, or has joined the authors, and nobody else does. They get only their
+// own events, and the last, which is what recused them.
 pub proof fn a_conflict_of_interest_closes_the_review(
   history: [Event],
   policy: Policy,
@@ -271,6 +295,9 @@ pub proof fn a_recused_view_is_all_about_you(
 }
 
 spec fn is_conflict(event: Event, person: Person, role: Role) -> Bool {
-  (event.kind == :recusal and event.by.person == person)
-    or (role != :author and has_part(event, person, :author))
+  steps_aside = event.kind == :recusal and event.by.person == person
+  match role {
+    :author => steps_aside and event.by.role == :author
+    :reviewer | :editor => steps_aside or has_part(event, person, :author)
+  }
 }

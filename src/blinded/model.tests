@@ -68,8 +68,9 @@ fn model_sight(history: [Event], policy: Policy, person: Str) -> Sight? {
   me = try everyone.first_where(party => party.person == person)
   all = List.filled_by(history.size, at => at)
   recusal = history.find_where(event => {
+    if me.role == :author { return event.kind == :recusal and event.by == me }
     joins_authors = parties(event).any(party => party.person == person and party.role == :author)
-    (event.kind == :recusal and event.by.person == person) or (joins_authors and me.role != :author)
+    (event.kind == :recusal and event.by.person == person) or joins_authors
   })
 
   if recusal is some(end) {

@@ -22,11 +22,16 @@ internal fn Viewer.find(history: [Event], person: Person) -> Viewer? {
     }
   }
 
-  // No recusal is missed, and nobody who is named as an author goes on to see the other side.
+  // An author is recused only by a recusal as an author. For anyone else no recusal is missed, and
+  // nobody who is named as an author goes on to see the other side.
   claim if result is some(viewer) {
     viewer.is_recused == any event in history {
-      (event.kind == :recusal and event.by.person == person)
-        or (viewer.party.role != :author and event.involves(Party { role: :author, person }))
+      if viewer.party.role == :author {
+        event.kind == :recusal and event.by == viewer.party
+      } else {
+        (event.kind == :recusal and event.by.person == person)
+          or event.involves(Party { role: :author, person })
+      }
     }
   }
 

@@ -26,8 +26,15 @@ test "a second role doesn't replace the first" {
   expect Viewer.find(history, party.person) == active(party)
 }
 
-test "a recusal counts in any role, and only for the person who made it" {
-  party = each(ann, ed, ravi)
+test "an author's recusal counts only in the role of author" {
+  role = each(Role.all)
+  history = first_round + [did(Party { role, person: "Ann" }, :recusal)]
+  expect Viewer.find(history, "Ann") == if role == :author { recused(ann) } else { active(ann) }
+  expect Viewer.find(history, "Abe") == active(abe)
+}
+
+test "anyone else's recusal counts in any role, and only for the person who made it" {
+  party = each(ed, ravi)
   history = first_round + [did(Party { role: each(Role.all), person: party.person }, :recusal)]
   expect Viewer.find(history, party.person) == recused(party)
   expect Viewer.find(history, "Rosa") == active(rosa)

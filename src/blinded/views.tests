@@ -44,8 +44,8 @@ test "a recused person can page through what they keep" {
 }
 
 test "a recusal that was made in another role is shown as the person's own" {
-  history = first_round + [sent(ed, :invitation, reviewer("Ann")), did(reviewer("Ann"), :recusal)]
-  expect page(history, policy, "Ann").entries.last()?.by == Mention { role: :reviewer, name: :you }
+  history = first_round + [sent(ed, :invitation, reviewer("Eve")), did(reviewer("Eve"), :recusal)]
+  expect page(history, policy, "Eve").entries.last()?.by == Mention { role: :reviewer, name: :you }
 }
 
 test "someone who is recused by becoming an author is told that it was they who were added" {
