@@ -15,10 +15,6 @@ SPEC.md doesn't settle these. Each says what the program does until the owner de
   open invitation, but then a journal would have to record every one.
 - **Should a marker be refused after a change of policy?** It isn't, so an author can page past a
   report that the new policy shows, with no warning. A marker could carry the policy instead.
-- **Should a recused person who is also an author keep an author's view?** They don't. An editor or
-  a reviewer who becomes an author counts as recused too, since they could match the stand-ins with
-  what they knew before. And an author who is invited to review her own paper, and recuses, never
-  sees its decision. She could keep her view, since she has only ever had an author's.
 - **Should someone with two roles be hidden in both?** They aren't: reviewers still read "Ed (editor)"
   after Ed becomes a co-author, and authors read the name of a reviewer who also acts as an editor.
   Nothing links the name to the hidden role. A name that vanished would, and would break rule 1.
@@ -34,9 +30,12 @@ SPEC.md doesn't settle these. Each says what the program does until the owner de
 3. A private comment is read only by the editors, its writer and the person it was sent to, and
    nobody reads a report before the policy allows it.
 4. Once I've recused, I learn nothing further, whatever happens later and whichever marker I saved.
+   Rule 7 is the one exception.
 5. I'm shown everything that I may see, once, as I turn the pages, and new events don't renumber
    what I've read.
 6. Nothing that an author gets depends on the text of an invitation, an acceptance or a decline.
+7. If I was first named as an author, recusing as a reviewer or an editor changes nothing that I
+   get. I get no more and no less than without it.
 
 ## Other rules
 - Events aren't checked against each other, so a report with no invitation, or dates out of order,

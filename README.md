@@ -95,7 +95,9 @@ stand-in, numbered in the order that this viewer first sees them.
 
 **A recused person** keeps only the events that were by or to them, and the one that recused them,
 with stand-ins for everyone else. Their earlier markers are refused, and nothing undoes a recusal.
-An editor or a reviewer who is named as an author is recused by that.
+An editor or a reviewer is recused by their recusal in any role, or by being named as an author. An
+author is recused only by their recusal in the role of author. One that they make as a reviewer or
+an editor counts as someone else's, so only the editors see it.
 
 ## What's proved
 These hold for every call of `page`, which never panics or hangs. src/blinded/guarantees.stet and
@@ -118,9 +120,11 @@ harms.stet state most of them. A viewer is an author, a reviewer or an editor by
 - In one view, each hidden person has one stand-in for each role, and shares it with nobody.
 - A person keeps the first role that they were given, so a reviewer who is later named as an editor
   keeps a reviewer's view.
-- No recusal in the history is missed, and a recused person gets only their own events and the one
-  that recused them, each with them as "You". After that, no later event or change of policy alters
-  any answer to them, and markers from before it are refused.
+- A person is recused just when the rule above says so. They then get only their own events and the
+  one that recused them, each with them as "You". After that, no later event or change of policy
+  alters any answer to them, and markers from before it are refused.
+- A recusal in the role of reviewer or editor, even their own, changes nothing in an author's page
+  or refusal.
 - Under one policy, a page's marker is accepted later and goes on with no gap or repeat, and new
   events don't change a viewer's earlier entries, unless they recuse that viewer. A marker reads
   back from its text.

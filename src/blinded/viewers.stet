@@ -61,12 +61,13 @@ internal fn role_in(event: Event, person: Person) -> Role? {
   if event.to is some(to) and to.person == person { to.role } else { none }
 }
 
-// A recusal counts in whichever role it was recorded. Becoming an author is a conflict of interest
-// too, for someone who has been on the other side of the review.
+// An author who steps aside as a reviewer or an editor has only ever had an author's view, and
+// keeps it. For anyone else a recusal counts in whichever role it was recorded, and becoming an
+// author is a conflict of interest too.
 internal fn recuses(event: Event, party: Party) -> Bool {
   steps_aside = event.kind == :recusal and event.by.person == party.person
   is_author = event.involves(Party { role: :author, person: party.person })
-  steps_aside or (is_author and party.role != :author)
+  if party.role == :author { steps_aside and is_author } else { steps_aside or is_author }
 }
 
 // A recused person keeps what they did or were sent, and then the event that recused them. Keeping
