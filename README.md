@@ -60,10 +60,11 @@ and read back with `Marker.parse`. The last page's marker later finds whatever i
 Your software has to:
 - sign the person in, and give each person one identifier, always spelled the same way
 - record only true events, oldest first, never change them, and pass the current history each time
-- check texts for names, since a text that's shown is as it was written
+- check texts for names (see "Where the proofs stop")
 - read a policy with `json.decode_strict`, since `json.decode` skips a misspelled rule, and the
   default may show what the rule meant to hide
-- start paging again if it changes the policy, since an old marker may then skip or repeat entries
+- start paging again if it changes the policy, since an old marker isn't refused, and may then skip
+  or repeat entries
 
 ### Who sees what
 The first event that names a person gives them their role. Editors see every event, and everyone
@@ -83,7 +84,8 @@ sees those that are `by` or `to` them in that role. For the rest:
 | `recusal` | the person who steps aside | no | no |
 
 \* Only once they've accepted, when they catch up. After a `decline` they keep what they had, and get
-no more unless they accept again. An `acceptance` counts even if there was no invitation.
+no more unless they accept again. An `acceptance` needs no invitation, so your software decides
+which to record.
 
 The policy's three timings are each `hidden`, `at_once` or `after_decision`, which means with the next
 decision that the viewer sees. By default invitations are hidden, reports come after a decision,
@@ -130,15 +132,16 @@ harms.stet state most of them. A viewer is an author, a reviewer or an editor by
   back from its text.
 
 ### Where the proofs stop
-- **Someone who is first named as an editor isn't blinded when they review.** One comment to Sam as an
-  editor is enough. If he's then invited to review, he still reads every name, report and comment.
+- **What's proved of a reviewer's view is about those whose first role is reviewer.** Rule 2 in
+  NOTES.md says what an editor who goes on to review gets.
 - **Names are hidden by role, and not by person.** If the editor Ed is later added as a co-author, his
   reviewers still read "Ed (editor) invited You", though what he does as an author is by a stand-in.
   Likewise authors get the name of a reviewer who also acts as an editor or becomes their co-author,
   but not on that person's report. With `editors_are_named: false`, reviewers get no names.
 - **A recusal counts from its place in the history, whatever its date,** and only for the identifier
   that it gives. A recusal by "ed" leaves "Ed" his whole view, with no warning.
-- **Texts and dates are shown as they were recorded,** and a reader may guess a name from them.
+- **A text or a date that's shown is as it was recorded,** and a reader may learn a name from it, as
+  from a signed report. The library never looks for names in a text.
 - **The proofs are about the `Page` or the refusal,** and not about how it's printed or how long the
   call takes. Each call reads the whole history, so hidden events do add to its time and memory.
 
