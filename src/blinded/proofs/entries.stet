@@ -109,26 +109,6 @@ internal proof fn blind_ignores_letters(
       strangers(events[..at + 1], role, policy, viewer)
         == strangers(reworded[..at + 1], role, policy, viewer)
     }
-  } by {
-    strangers_ignore_letters(events[..at + 1], reworded[..at + 1], policy, viewer)
-  }
-}
-
-proof fn strangers_ignore_letters(
-  events: [Event],
-  reworded: [Event],
-  policy: Policy,
-  viewer: Viewer,
-) {
-  require differ_only_in_letters(events, reworded)
-
-  claim every role: Role {
-    strangers(events, role, policy, viewer) == strangers(reworded, role, policy, viewer)
-  }
-
-  if events.size > 0 {
-    at = events.size - 1
-    strangers_ignore_letters(events[..at], reworded[..at], policy, viewer)
   }
 }
 
