@@ -5,7 +5,8 @@ None.
 
 ## Rules that must always hold
 1. What I may not see leaves no trace in what I get: not in event numbers, totals, stand-in names,
-   page markers or refusals.
+   page markers or refusals. The one exception is a redaction or withholding that settles what I get
+   of a report, and it leaves only the trace that rule 8 gives it.
 2. Authors and reviewers never learn each other's names. But someone who is first named as an
    editor, even by one comment, keeps an editor's view if they go on to review, since they've had
    the names already. README.md gives the other limits, under "Where the proofs stop".
@@ -14,10 +15,19 @@ None.
 4. Once I've recused, I learn nothing further, whatever happens later and whichever marker I saved.
    Rule 7 is the one exception.
 5. Under one policy, I'm shown everything that I may see, once, as I turn the pages, and new events
-   don't renumber what I've read.
+   don't renumber what I've read. I may not see a report that was withheld before it reached me.
 6. Nothing that an author gets depends on the text of an invitation, an acceptance or a decline.
 7. If I was first named as an author, recusing as a reviewer or an editor changes nothing that I
    get. I get no more and no less than without it.
+8. If someone else's report is redacted or withheld before it reaches me, an author or a reviewer, I
+   get exactly what I'd get had it been written that way, or never written. The last redaction or
+   withholding before that moment is the one that counts.
+9. Screening never changes or removes an entry that I already have.
+10. Editors and a report's writer keep the report as written. A redaction or withholding is seen
+    only by the editors and the reviewer whom it's to.
+11. Nothing that an author or a reviewer gets depends on which ids the journal chose, so long as the
+    same ones match. Only an editor who isn't recused gets ids and warnings.
+12. Unless the policy allows it, nothing that a reviewer gets depends on a decision's text.
 
 ## Other rules
 - Events aren't checked against each other, so a report with no invitation, or dates out of order,
@@ -27,6 +37,11 @@ None.
   a reviewer in the role of editor doesn't reach them. But in the events that a recused person
   keeps, they're "You" in every role.
 - A reviewer's recusal doesn't withhold their report, which is released like any other.
+- Someone who was first named as an author, and writes a report as a reviewer, gets it screened as
+  the other authors do. A reviewer who also decides as an editor gets that decision like any other.
+- Report ids are compared byte for byte, and two reviewers may use the same one.
+- A warning goes by the policy and the earlier events alone, so it's given even if every author has
+  recused. Under `reports_to_authors: hidden`, it's never too late for the authors.
 - A comment to one author, or from one, is hidden from the other authors.
 - A marker isn't tied to a person or a submission. Someone else's counts into your own view, and one
   that's past its end is refused as stale.
