@@ -7,7 +7,7 @@ import json { Json }
 import time
 import ./events { Event, Kind, Party, Person, Role }
 import ./policies { Policy }
-import ./proofs/letters { differ_only_in_letters, is_letter }
+import ./proofs/letters { differ_only_in_letters, is_closed_letter }
 import ./proofs/swaps { Swap }
 import ./viewers { Viewer }
 
@@ -43,9 +43,14 @@ internal fn knows_names(viewer: Viewer, role: Role, policy: Policy) -> Bool {
   }
 }
 
-// Invitations greet a reviewer by name, and replies are signed or suggest a colleague.
-fn gets_text(viewer: Viewer, kind: Kind) -> Bool {
-  viewer.party.role != :author or kind is not :invitation | :acceptance | :decline
+// Invitations greet a reviewer by name, and replies are signed or suggest a colleague. A decision
+// greets an author.
+fn gets_text(viewer: Viewer, kind: Kind, policy: Policy) -> Bool {
+  match viewer.party.role {
+    :author => kind is not :invitation | :acceptance | :decline
+    :reviewer => kind is not :decision(_) or policy.reviewers_read_decision_letters
+    :editor => true
+  }
 }
 
 internal fn blind(visible: [Event], policy: Policy, viewer: Viewer) -> List<Entry> {
@@ -68,7 +73,7 @@ internal fn blind(visible: [Event], policy: Policy, viewer: Viewer) -> List<Entr
       kind: event.kind,
       by,
       to,
-      text: if gets_text(viewer, event.kind) { event.text } else { "" },
+      text: if gets_text(viewer, event.kind, policy) { event.text } else { "" },
     })
   }
 

@@ -108,7 +108,7 @@ pub proof fn only_permitted_events_are_shown(
       and Viewer.find(history, person) is some(viewer) {
     every entry in shown.entries {
       at = sources(history, policy, viewer)[entry.number - 1]
-      tells_of(entry, history[at], viewer) and may_see(history, at, policy, viewer)
+      tells_of(entry, history[at], policy, viewer) and may_see(history, at, policy, viewer)
     }
   }
 
@@ -125,15 +125,15 @@ pub proof fn only_permitted_events_are_shown(
   }
 }
 
-spec fn tells_of(entry: Entry, event: Event, viewer: Viewer) -> Bool {
+spec fn tells_of(entry: Entry, event: Event, policy: Policy, viewer: Viewer) -> Bool {
   to_fits = match (entry.to, event.to) {
     (some(mention), some(to)) => stands_for(mention, to, viewer)
     (none, none) => true
     else => false
   }
 
-  // An author gets a letter with no text, and every other text is as it was written.
-  text = if viewer.party.role == :author and is_letter(event.kind) { "" } else { event.text }
+  // A letter that's closed to the viewer has no text, and every other text is the event's.
+  text = if is_closed_letter(event.kind, viewer.party.role, policy) { "" } else { event.text }
   is_copy = entry.date == event.date and entry.kind == event.kind and entry.text == text
   is_copy and stands_for(entry.by, event.by, viewer) and to_fits
 }
@@ -163,7 +163,7 @@ pub proof fn permitted_events_are_shown_once(
     permitted = range_list(0, history.size).filter(at => may_see(history, at, policy, viewer))
     is_permutation(places, permitted)
       and shown.entries.size == permitted.size
-      and every i, entry in shown.entries { tells_of(entry, history[places[i]], viewer) }
+      and every i, entry in shown.entries { tells_of(entry, history[places[i]], policy, viewer) }
   }
 
   if Viewer.find(history, person) is some(viewer) {

@@ -124,7 +124,7 @@ pub proof fn editors_miss_nothing(
       and shown.role == :editor
       and not shown.is_recused {
     shown.total == history.size and every entry in shown.entries {
-      tells_of(entry, history[entry.number - 1], viewer_of(shown, person))
+      tells_of(entry, history[entry.number - 1], policy, viewer_of(shown, person))
         and every mention in mentions(entry) { mention.name is not :stand_in(_) }
     }
   }
@@ -272,7 +272,7 @@ pub proof fn a_conflict_of_interest_closes_the_review(
         is_own(entry, shown.role)
       } else {
         any event in history {
-          tells_of(entry, event, viewer_of(shown, person))
+          tells_of(entry, event, policy, viewer_of(shown, person))
             and is_conflict(event, person, shown.role)
         }
       }

@@ -138,8 +138,12 @@ fn model_mention(sight: Sight, policy: Policy, seen: [Party], party: Party) -> M
   Mention { role, name: :stand_in(earlier.size + 1) }
 }
 
-fn model_has_text(sight: Sight, kind: Kind) -> Bool {
-  (sight.me.role, kind) is not (:author, :invitation | :acceptance | :decline)
+fn model_has_text(sight: Sight, policy: Policy, kind: Kind) -> Bool {
+  match (sight.me.role, kind) {
+    (:author, :invitation | :acceptance | :decline) => false
+    (:reviewer, :decision(_)) => policy.reviewers_read_decision_letters
+    else => true
+  }
 }
 
 fn model_entries(history: [Event], policy: Policy, sight: Sight) -> List<Entry> {
@@ -152,7 +156,7 @@ fn model_entries(history: [Event], policy: Policy, sight: Sight) -> List<Entry> 
       kind: event.kind,
       by: model_mention(sight, policy, seen, event.by),
       to: event.to.map(to => model_mention(sight, policy, seen, to)),
-      text: if model_has_text(sight, event.kind) { event.text } else { "" },
+      text: if model_has_text(sight, policy, event.kind) { event.text } else { "" },
     }
   })
 }
@@ -235,7 +239,7 @@ test "dropping every hidden event and changing every hidden name and text change
       for at in sight.positions.sorted() {
         event = history[at]
         to = event.to.map(party => disguised(party, sight, policy))
-        text: Text = if model_has_text(sight, event.kind) { event.text } else { "Dear Sam" }
+        text: Text = if model_has_text(sight, policy, event.kind) { event.text } else { "Dear Sam" }
         other.push(Event { ..event, by: disguised(event.by, sight, policy), to, text })
       }
     }

@@ -13,6 +13,8 @@ pub data Policy {
   reports_to_other_reviewers: Timing = :after_decision,
   // If this is false, reviewers get nothing `after_decision` either, as that would betray one.
   reviewers_see_decisions: Bool = true,
+  // If this is false, reviewers get a decision's verdict and not its text.
+  reviewers_read_decision_letters: Bool = false,
   editors_are_named: Bool = true,
 }
 

@@ -55,3 +55,23 @@ pub const signed_round: List<Event> = [
   did(ravi, :report, "Sound"),
   did(eve, :decision(:revise), "Please revise"),
 ]
+
+// Dates event N on day N of January 2027.
+pub fn dated(events: [Event]) -> List<Event> {
+  List.filled_by(events.size, at => {
+    Event { ..events[at], date: time.Date { year: 2027, month: 1, day: at + 1 } }
+  })
+}
+
+// Both reports are in, and Ravi has signed his.
+pub const reported: List<Event> = [
+  did(ann, :submission, "Crows"),
+  sent(eve, :invitation, ravi),
+  did(ravi, :acceptance),
+  sent(eve, :invitation, rosa),
+  did(rosa, :acceptance),
+  did(ravi, :report, "Sound. Ravi"),
+  did(rosa, :report, "Too small"),
+]
+
+pub const decide = did(eve, :decision(:revise), "Dear Ann")

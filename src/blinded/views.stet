@@ -7,7 +7,7 @@ import ./events { Event, Kind, Party, Person, Role }
 import ./feeds { may_see, sources, visible, visible_events }
 import ./markers { Marker }
 import ./policies { Policy }
-import ./proofs/letters { differ_only_in_letters, is_letter }
+import ./proofs/letters { differ_only_in_letters, is_closed_letter }
 import ./proofs/swaps { Swap }
 import ./viewers { Viewer }
 

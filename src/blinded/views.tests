@@ -64,7 +64,7 @@ test "an author gets invitations and their replies with no text" {
 test "an editor, and the reviewer whom it's by or to, get the text of an invitation or a reply" {
   open = Policy { invitations_to_authors: :at_once }
   expect outline(page(signed_round, open, "Ravi"))
-    == "1:Crows 2:Dear Ravi 3:Gladly, Ravi 4:Sound 5:Please revise"
+    == "1:Crows 2:Dear Ravi 3:Gladly, Ravi 4:Sound 5:"
   expect outline(page(signed_round, open, "Ruth")) == "1:Crows 2:Dear Ruth 3:Ask Ravi"
   expect outline(page(signed_round, open, "Eve"))
     == "1:Crows 2:Dear Ruth 3:Ask Ravi 4:Dear Ravi 5:Gladly, Ravi 6:Sound 7:Please revise"

@@ -12,7 +12,7 @@ internal spec fn is_entry_for(
 
   event = events[at]
   so_far = events[..at + 1]
-  text = if viewer.party.role == :author and is_letter(event.kind) { "" } else { event.text }
+  text = if is_closed_letter(event.kind, viewer.party.role, policy) { "" } else { event.text }
   is_copy = entry.date == event.date and entry.kind == event.kind and entry.text == text
   by_fits = is_mention_of(
     entry.by,

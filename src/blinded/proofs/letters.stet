@@ -1,8 +1,15 @@
 // A letter is an invitation or a reply to one. These terms state that its text leaves no trace in
 // an author's view.
-import ../events { Event, Kind }
+import ../events { Event, Kind, Role }
+import ../policies { Policy }
 
 pub spec fn is_letter(kind: Kind) -> Bool { kind is :invitation | :acceptance | :decline }
+
+// Whether a viewer in this role gets this kind of event with no text.
+pub spec fn is_closed_letter(kind: Kind, role: Role, policy: Policy) -> Bool {
+  (role == :author and is_letter(kind))
+    or (role == :reviewer and kind is :decision(_) and not policy.reviewers_read_decision_letters)
+}
 
 // Whether two histories are the same, apart from what their letters say.
 pub spec fn differ_only_in_letters(one: [Event], other: [Event]) -> Bool {
