@@ -32,6 +32,8 @@ fn action_text(entry: Entry) -> Text {
     :revision => "revised the paper"
     :decision(verdict) => "decided: {verdict.name}"
     :recusal => "recused"
+    :redaction => "redacted a report by {recipient}"
+    :withholding => "withheld a report by {recipient}"
   }
 }
 

@@ -246,6 +246,29 @@ test "a rule that's given twice or is null is refused, and not guessed at" with 
   })
 }
 
+test "a redaction, a withholding or an id that doesn't fit is refused" with scenarios {
+  by_eve = `"by":{"role":"editor","person":"Eve"}`
+  by_ravi = `"by":{"role":"reviewer","person":"Ravi"}`
+  to_ravi = `"to":{"role":"reviewer","person":"Ravi"}`
+  to_ann = `"to":{"role":"author","person":"Ann"}`
+  id = `"report_id":"r1"`
+  wrong_roles = `"events[0]": ` + "has the wrong `by` or `to` for its kind"
+  (kind, fields, message) = each(
+    ("redaction", "{by_eve},{to_ravi}", `"events[0]": ` + "needs a `report_id`"),
+    ("withholding", "{by_eve},{to_ravi}", `"events[0]": ` + "needs a `report_id`"),
+    ("withholding", "{by_eve},{id}", wrong_roles),
+    ("withholding", "{by_eve},{to_ann},{id}", wrong_roles),
+    ("redaction", "{by_ravi},{to_ravi},{id}", wrong_roles),
+    ("report", by_ravi + `,"report_id":""`, `"events[0].report_id": ` + "can't be empty"),
+    ("comment", "{by_eve},{id}", `"events[0]": ` + "can't have a `report_id`"),
+  )
+
+  with_tool(() => {
+    write_file("bad", `{"events":[{"date":"2027-01-04","kind":"` + kind + `",` + fields + "}]}")
+    expect run_command("bad Eve") == refused(2, message)
+  })
+}
+
 test "a name or a text can't forge an entry or control the terminal" with scenarios {
   with_tool(() => {
     event = `{"date":"2027-01-04","kind":"submission","text":"a\u001b[2J\n2. b",`

@@ -37,6 +37,8 @@ test "each kind takes just the roles in README.md's table" {
     (Kind.comment, "author reviewer editor editor>author editor>reviewer editor>editor"),
     (Kind.decision(each(Verdict.all)), "editor"),
     (Kind.recusal, "author reviewer editor"),
+    (Kind.redaction, "editor>reviewer"),
+    (Kind.withholding, "editor>reviewer"),
   )
 
   var allowed = List<Text>()
@@ -48,6 +50,11 @@ test "each kind takes just the roles in README.md's table" {
   }
 
   expect allowed.join(" ") == expected
+}
+
+test "a report may have an id" {
+  expect read(`"kind":"report","report_id":"r1","by":` + ravi).report_id == "r1"
+  expect read(`"kind":"report","by":` + ravi).report_id is none
 }
 
 test "a person needs an identifier" {

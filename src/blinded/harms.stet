@@ -39,7 +39,7 @@ spec fn is_for_authors(kind: Kind, policy: Policy) -> Bool {
     :submission | :revision | :coauthor | :decision(_) => true
     :invitation | :acceptance | :decline => policy.invitations_to_authors != :hidden
     :report => policy.reports_to_authors != :hidden
-    :assignment | :comment | :recusal => false
+    :assignment | :comment | :recusal | :redaction | :withholding => false
   }
 }
 
@@ -51,6 +51,7 @@ spec fn is_for_reviewers(kind: Kind, policy: Policy) -> Bool {
     :report => policy.reports_to_other_reviewers == :at_once
       or (policy.reports_to_other_reviewers == :after_decision and policy.reviewers_see_decisions)
     :coauthor | :assignment | :invitation | :acceptance | :decline | :comment | :recusal => false
+    :redaction | :withholding => false
   }
 }
 

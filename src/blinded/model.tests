@@ -2,7 +2,7 @@
 // what a viewer may not see changes nothing that they get. The model calls none of the library.
 import random
 import ./entries { Entry, Mention }
-import ./events { Event, Kind, Party, Role }
+import ./events { Event, Kind, Party, ReportId, Role }
 import ./markers { Marker }
 import ./policies { Policy, Timing }
 import ./samples { day }
@@ -11,8 +11,11 @@ import ./views { Page, Refusal, page }
 // Each role has two people of its own. Sam turns up in any role, to make conflicts of interest.
 type Who = first | second | sam
 
-// A step's roles are used only where its kind leaves a choice.
-data Step { kind: Kind, by: Who, by_role: Role, to: Who, to_role: Role? }
+// With so few ids, reports often share one, and a redaction or withholding often finds a report.
+type Id = r1 | r2
+
+// A step's roles and id are used only where its kind leaves a choice.
+data Step { kind: Kind, by: Who, by_role: Role, to: Who, to_role: Role?, id: Id? }
 
 const people: List<Text> = [
   "first author", "second author", "first reviewer", "second reviewer", "first editor",
@@ -34,7 +37,7 @@ fn history_of(steps: [Step], stamps: Stamps) -> List<Event> {
       :submission | :revision => (:author, none)
       :coauthor => (:author, :author)
       :assignment => (:editor, :editor)
-      :invitation => (:editor, :reviewer)
+      :invitation | :redaction | :withholding => (:editor, :reviewer)
       :acceptance | :decline | :report => (:reviewer, none)
       :comment => (step.by_role, if step.by_role == :editor { step.to_role } else { none })
       :decision(_) => (:editor, none)
@@ -50,7 +53,14 @@ fn history_of(steps: [Step], stamps: Stamps) -> List<Event> {
 
     date = day.plus_days(days) else panic("a generated history is short")
     text: Text = if stamps == :alike { "" } else { "#{at}" }
-    history.push(Event { date, kind: step.kind, by: cast(step.by, roles.0), to, text })
+    id: Id? = match step.kind {
+      :report => step.id
+      :redaction | :withholding => step.id else :r1
+      else => none
+    }
+
+    report_id = id.map(chosen => ReportId("{chosen.name}"))
+    history.push(Event { date, kind: step.kind, by: cast(step.by, roles.0), to, text, report_id })
   }
 
   history
@@ -173,7 +183,7 @@ type SmallSize = Int where 1 <= it <= 4
 // order. So a world has a busy stretch between two of them, drawn from a seed.
 data World { early: List<Step>, seed: u64, busy_steps: BusySteps, late: List<Step> }
 
-type BusySteps = Int where 0 <= it <= 40
+type BusySteps = Int where 0 <= it <= 50
 
 const busy_kinds: List<Kind> = [
   :invitation,
@@ -185,6 +195,8 @@ const busy_kinds: List<Kind> = [
   :comment,
   :revision,
   :decision(:revise),
+  :redaction,
+  :withholding,
 ]
 
 fn World.history(self, stamps: Stamps) -> List<Event> {
@@ -196,6 +208,7 @@ fn World.history(self, stamps: Stamps) -> List<Event> {
       by_role: Role.all[rng.below(3)],
       to: Who.all[rng.below(3)],
       to_role: Role.all.get(rng.below(4)),
+      id: Id.all.get(rng.below(3)),
     })
   }
 

@@ -32,8 +32,10 @@ internal type Access =
 internal fn Policy.access(self, viewer: Party, event: Event) -> Access {
   spec is_bystander = viewer.role != :editor and event.by != viewer and event.to != viewer
 
-  // Under any policy, private comments and recusals stay between those involved and the editors.
-  claim if is_bystander and event.kind is :comment | :recusal { result == :denied }
+  // Under any policy, these stay between those involved and the editors.
+  claim if is_bystander and event.kind is :comment | :recusal | :redaction | :withholding {
+    result == :denied
+  }
 
   // Nobody gets another person's report sooner than the policy says.
   claim if is_bystander and event.kind == :report {
@@ -69,7 +71,7 @@ internal fn Policy.access(self, viewer: Party, event: Event) -> Access {
     }
     :report => if is_author { @reports_to_authors } else { @reports_to_other_reviewers }
     :decision(_) => if is_author or @reviewers_see_decisions { :at_once } else { :hidden }
-    :assignment | :comment | :recusal => :hidden
+    :assignment | :comment | :recusal | :redaction | :withholding => :hidden
   }
 
   match timing {

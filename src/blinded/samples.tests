@@ -1,6 +1,6 @@
 // Short ways to write events in tests.
 import time
-import ./events { Event, Kind, Party, Person }
+import ./events { Event, Kind, Party, Person, ReportId }
 
 pub fn author(person: Person) -> Party { Party { role: :author, person } }
 pub fn reviewer(person: Person) -> Party { Party { role: :reviewer, person } }
@@ -12,6 +12,14 @@ pub fn did(by: Party, kind: Kind, text: Str = "") -> Event { Event { date: day, 
 
 pub fn sent(by: Party, kind: Kind, to: Party, text: Str = "") -> Event {
   Event { date: day, kind, by, to, text }
+}
+
+pub fn report(by: Party, report_id: ReportId, text: Str) -> Event {
+  Event { date: day, kind: :report, by, text, report_id }
+}
+
+pub fn screening(kind: Kind, to: Party, report_id: ReportId, text: Str = "") -> Event {
+  Event { date: day, kind, by: eve, to, text, report_id }
 }
 
 // The tests tell events apart by their texts.
@@ -70,8 +78,10 @@ pub const reported: List<Event> = [
   did(ravi, :acceptance),
   sent(eve, :invitation, rosa),
   did(rosa, :acceptance),
-  did(ravi, :report, "Sound. Ravi"),
-  did(rosa, :report, "Too small"),
+  report(ravi, "r1", "Sound. Ravi"),
+  report(rosa, "r2", "Too small"),
 ]
 
+pub const redact = screening(:redaction, ravi, "r1", "Sound")
+pub const withhold = screening(:withholding, ravi, "r1", "Signed")
 pub const decide = did(eve, :decision(:revise), "Dear Ann")
