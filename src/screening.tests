@@ -1,8 +1,12 @@
 // What editors can keep from crossing the blind, as each person's view is printed.
 import json
 import ./blinded/events { Event }
+import ./blinded/markers { Marker }
 import ./blinded/policies { Policy }
-import ./blinded/samples { dated, decide, did, eve, ravi, redact, reported, withhold }
+import ./blinded/samples {
+  abe, ann, dated, decide, did, ed, eve, ravi, redact, report, reported, rosa, ruth, screening,
+  sent, withhold,
+}
 import ./blinded/views { Page }
 import ./display
 
@@ -76,4 +80,115 @@ test "an editor who has recused keeps their own redaction" {
        | Sound
     4. 2027-01-09 You recused
     """
+}
+
+fn texts(later: [Event], person: Text, policy: Policy = Policy {}) -> List<Text> {
+  view(later, person, policy).entries.map(entry => entry.text)
+}
+
+fn reports(later: [Event], person: Text, policy: Policy = Policy {}) -> List<Text> {
+  view(later, person, policy).entries.filter(entry => entry.kind == :report).map(e => e.text)
+}
+
+test "authors and other reviewers get a redacted report in its place, with its own date" {
+  expect printed([redact, decide], "Ann") == """
+    Author's view, 4 events
+    1. 2027-01-01 You submitted the paper
+       | Crows
+    2. 2027-01-06 Reviewer 1 reported
+       | Sound
+    3. 2027-01-07 Reviewer 2 reported
+       | Too small
+    4. 2027-01-09 Eve (editor) decided: revise
+       | Dear Ann
+    """
+  expect printed([redact, decide], "Rosa") == """
+    Reviewer's view, 6 events
+    1. 2027-01-01 Author 1 submitted the paper
+       | Crows
+    2. 2027-01-04 Eve (editor) invited You
+    3. 2027-01-05 You agreed to review
+    4. 2027-01-07 You reported
+       | Too small
+    5. 2027-01-06 Reviewer 1 reported
+       | Sound
+    6. 2027-01-09 Eve (editor) decided: revise
+    """
+}
+
+test "an empty redaction leaves a report with no text" {
+  expect reports([screening(:redaction, ravi, "r1", ""), decide], "Ann") == ["", "Too small"]
+}
+
+test "a withheld report takes no number, stand-in or marker" {
+  expect printed([withhold, decide], "Ann") == """
+    Author's view, 3 events
+    1. 2027-01-01 You submitted the paper
+       | Crows
+    2. 2027-01-07 Reviewer 1 reported
+       | Too small
+    3. 2027-01-09 Eve (editor) decided: revise
+       | Dear Ann
+    """
+  history = reported + [withhold, decide]
+  expect views.page(history, Policy {}, "Ann", Marker.parse("after-4")) fails :stale_marker
+  expect view([withhold, decide], "Rosa").total == 5
+  expect reports([withhold, decide], "Rosa") == ["Too small"]
+}
+
+test "the last screening before the decision counts" {
+  expect reports([withhold, redact, decide], "Ann") == ["Sound", "Too small"]
+  expect reports([redact, withhold, decide], "Ann") == ["Too small"]
+  expect texts([withhold, decide, redact, decide], "Ann")
+    == ["Crows", "Too small", "Dear Ann", "Dear Ann"]
+}
+
+test "a late redaction counts only for a reviewer who has yet to catch up" {
+  later = [
+    decide,
+    redact,
+    sent(eve, :invitation, ruth),
+    did(ruth, :acceptance),
+    sent(ann, :coauthor, abe),
+  ]
+  expect reports(later, each("Ann", "Abe")) == ["Sound. Ravi", "Too small"]
+  expect reports(later, "Rosa") == ["Too small", "Sound. Ravi"]
+  expect printed(later, "Ruth") == """
+    Reviewer's view, 6 events
+    1. 2027-01-01 Author 1 submitted the paper
+       | Crows
+    2. 2027-01-10 Eve (editor) invited You
+    3. 2027-01-11 You agreed to review
+    4. 2027-01-06 Reviewer 1 reported
+       | Sound
+    5. 2027-01-07 Reviewer 2 reported
+       | Too small
+    6. 2027-01-08 Eve (editor) decided: revise
+    """
+}
+
+test "a report that goes out at once can't be screened" {
+  expect reports([each(redact, withhold)], "Ann", Policy { reports_to_authors: :at_once })
+    == ["Sound. Ravi", "Too small"]
+}
+
+test "a screening applies to just that reviewer's earlier reports with that id" {
+  misaddressed = screening(:withholding, rosa, "r3")
+  shown = view([report(ravi, "r3", "Sound"), withhold, misaddressed, decide], "Ann")
+  expect shown.entries.map(entry => (entry.by.name, entry.text)) == [
+    (:you, "Crows"),
+    (:stand_in(1), "Too small"),
+    (:stand_in(2), "Sound"),
+    (:real("Eve"), "Dear Ann"),
+  ]
+
+  again = report(ravi, "r1", "Sound")
+  expect reports([again, withhold, misaddressed, decide], "Ann") == ["Too small"]
+  expect reports([withhold, again, misaddressed, decide], "Ann") == ["Too small", "Sound"]
+}
+
+test "a screening counts though its editor or its reviewer has recused" {
+  expect reports([did(ravi, :recusal), withhold, decide], "Ann") == ["Too small"]
+  expect reports([did(eve, :recusal), redact, did(ed, :decision(:revise))], "Ann")
+    == ["Sound", "Too small"]
 }

@@ -1,11 +1,13 @@
 // Picks the events that a viewer may see, in the order in which they became visible. An event that
-// was held back joins the end when it's released, so nothing that was shown before it moves.
+// was held back joins the end when it's released, so nothing that was shown before it moves. A
+// report is screened as it joins, so no later redaction or withholding can change it.
 part proofs/feeds, proofs/sources
 
 import ./events { Event, Party }
 import ./policies { Policy }
 import ./proofs/letters { differ_only_in_letters }
 import ./proofs/swaps { Swap }
+import ./screenings { Screenings, screens }
 import ./viewers { Viewer, kept_after_recusal, kept_events, recuses }
 
 internal fn visible_events(history: [Event], policy: Policy, viewer: Viewer) -> List<Event> {
@@ -14,10 +16,10 @@ internal fn visible_events(history: [Event], policy: Policy, viewer: Viewer) -> 
   if viewer.is_recused { return kept_after_recusal(history, viewer.party) }
 
   var feed = Feed { is_engaged: viewer.party.role != :reviewer }
-  for at, event in history {
-    invariant feed.matches(state_after(history[..at], policy, viewer.party))
+  for at in 0..history.size {
+    invariant feed.matches(history[..at], policy, viewer)
 
-    feed.add(event, policy, viewer.party)
+    feed.add(history, at, policy, viewer)
   }
 
   take feed.shown
@@ -26,34 +28,82 @@ internal fn visible_events(history: [Event], policy: Policy, viewer: Viewer) -> 
 type Feed {
   is_engaged: Bool,
   shown: List<Event> = [],
-  // These are held until the viewer is engaged.
-  waiting: List<Event> = [],
+  // The events at these positions are held until the viewer is engaged.
+  waiting: List<Int> = [],
   // These are held until a decision, and then wait along with it.
-  sealed: List<Event> = [],
+  sealed: List<Int> = [],
+  screenings: Screenings = Screenings(),
 }
 
-fn Feed.add(edit self, event: Event, policy: Policy, viewer: Party) {
-  claim every state: State {
-    if (old self).matches(state) { @matches(next_state(state, event, policy, viewer)) }
-  }
+fn Feed.add(edit self, history: [Event], at: Int, policy: Policy, viewer: Viewer) {
+  proved require 0 <= at < history.size, @matches(history[..at], policy, viewer)
 
-  match policy.access(viewer, event) {
+  claim @matches(history[..at + 1], policy, viewer)
+
+  event = history[at]
+  @screenings.add(event, at)
+  match policy.access(viewer.party, event) {
     :denied => return
     :direct => @shown.push(event)
-    :after_release => @sealed.push(event)
+    :after_release => @sealed.push(at)
     :when_engaged => {
       if event.kind is :decision(_) { @waiting.append(replace(edit @sealed, [])) }
-      @waiting.push(event)
+      @waiting.push(at)
     }
   }
 
-  if event.by == viewer and event.kind == :acceptance { @is_engaged = true }
-  if event.by == viewer and event.kind == :decline { @is_engaged = false }
-  if @is_engaged { @shown.append(replace(edit @waiting, [])) }
+  if event.by == viewer.party and event.kind == :acceptance { @is_engaged = true }
+  if event.by == viewer.party and event.kind == :decline { @is_engaged = false }
+  if @is_engaged { @catch_up(history) }
+}
+
+fn Feed.catch_up(edit self, history: [Event]) {
+  for at in @waiting {
+    if @screenings.apply(history, at) is some(event) { @shown.push(event) }
+  }
+
+  @waiting.clear()
 }
 
 // Whether the viewer may see the event at this position. The guarantees are stated in these terms.
 internal spec fn may_see(history: [Event], at: Int, policy: Policy, viewer: Viewer) -> Bool {
+  require 0 <= at < history.size
+
+  is_due(history, at, policy, viewer) and not is_withheld(history, at, policy, viewer)
+}
+
+internal spec fn is_withheld(history: [Event], at: Int, policy: Policy, viewer: Viewer) -> Bool {
+  screening_of(history, at, policy, viewer) is some(i) and history[i].kind == :withholding
+}
+
+// The event at this position, with the text of the redaction that counts for this viewer, if any.
+internal spec fn as_received(history: [Event], at: Int, policy: Policy, viewer: Viewer) -> Event {
+  require 0 <= at < history.size
+
+  match screening_of(history, at, policy, viewer) {
+    some(i) if history[i].kind == :redaction => Event { ..history[at], text: history[i].text }
+    else => history[at]
+  }
+}
+
+// The position of the screening that counts for the event at this one. It's the last that was
+// recorded before the event was due. Editors and its writer have a report at once, so none counts.
+internal spec fn screening_of(history: [Event], at: Int, policy: Policy, viewer: Viewer) -> Int? {
+  claim if result is some(i) {
+    0 <= at < i < history.size and screens(history[i], history[at])
+  }
+
+  last = history.size - 1
+  if not (0 <= at < last) { return none }
+  if screens(history[last], history[at]) and not is_due(history[..last], at, policy, viewer) {
+    return last
+  }
+
+  screening_of(history[..last], at, policy, viewer)
+}
+
+// Whether the event at this position has joined the view, or would have if it weren't withheld.
+internal spec fn is_due(history: [Event], at: Int, policy: Policy, viewer: Viewer) -> Bool {
   require 0 <= at < history.size
 
   party = viewer.party

@@ -71,7 +71,8 @@ fn parties(event: Event) -> List<Party> {
 }
 
 // A viewer, and the positions in the history of what they see, in the order that they see it.
-data Sight { me: Party, is_recused: Bool, positions: List<Int> }
+// `redacted` has the new text of each report that reached them with one.
+data Sight { me: Party, is_recused: Bool, positions: List<Int>, redacted: Map<Int, Text> = Map() }
 
 fn model_sight(history: [Event], policy: Policy, person: Str) -> Sight? {
   everyone = history.flat_map(parties)
@@ -89,7 +90,26 @@ fn model_sight(history: [Event], policy: Policy, person: Str) -> Sight? {
   }
 
   timed = all.filter_map(at => model_time(history, policy, me, at).map(time => (time, at)))
-  Sight { me, is_recused: false, positions: timed.sorted().map(pair => pair.1) }
+  var sight = Sight { me, is_recused: false, positions: [] }
+  for (time, at) in timed.sorted() {
+    last = history[at..time.0].last_where(later => model_screens(later, history[at]))
+    if last?.kind != :withholding { sight.positions.push(at) }
+    if last is some(screening) and screening.kind == :redaction {
+      sight.redacted[at] = screening.text
+    }
+  }
+
+  sight
+}
+
+fn model_screens(later: Event, earlier: Event) -> Bool {
+  (earlier.kind, later.kind) is (:report, :redaction | :withholding)
+    and later.to == earlier.by
+    and later.report_id == earlier.report_id
+}
+
+fn model_event(history: [Event], sight: Sight, at: Int) -> Event {
+  Event { ..history[at], text: sight.redacted.get(at) else history[at].text }
 }
 
 // Returns a key that sorts an event by when it's shown, or none if it isn't. The key is the
@@ -159,7 +179,7 @@ fn model_has_text(sight: Sight, policy: Policy, kind: Kind) -> Bool {
 fn model_entries(history: [Event], policy: Policy, sight: Sight) -> List<Entry> {
   seen = sight.positions.flat_map(at => parties(history[at]))
   List.filled_by(sight.positions.size, index => {
-    event = history[sight.positions[index]]
+    event = model_event(history, sight, sight.positions[index])
     Entry {
       number: index + 1,
       date: event.date,
@@ -238,6 +258,7 @@ test "the pages add up to the model's view" (world: World, policy: Policy, size:
   }
 }
 
+// The other history has each redacted report written with its new text, and no withheld one.
 test "dropping every hidden event and changing every hidden name and text changes no answer" (
   world: World,
   policy: Policy,
@@ -250,7 +271,7 @@ test "dropping every hidden event and changing every hidden name and text change
     var other = List<Event>()
     if model_sight(history, policy, person) is some(sight) {
       for at in sight.positions.sorted() {
-        event = history[at]
+        event = model_event(history, sight, at)
         to = event.to.map(party => disguised(party, sight, policy))
         text: Text = if model_has_text(sight, policy, event.kind) { event.text } else { "Dear Sam" }
         other.push(Event { ..event, by: disguised(event.by, sight, policy), to, text })

@@ -5,16 +5,24 @@ internal spec fn visible(history: [Event], policy: Policy, viewer: Viewer) -> [E
   claim result.size <= history.size
 
   if viewer.is_recused { return kept_events(history, viewer.party) }
-  state_after(history, policy, viewer.party).shown
+  delivered(history, places_after(history, policy, viewer.party).shown, policy, viewer)
+}
+
+// What the viewer gets of the events at these positions.
+spec fn delivered(history: [Event], places: [Int], policy: Policy, viewer: Viewer) -> [Event] {
+  places
+    .filter(at => may_see(history, at, policy, viewer))
+    .map(at => as_received(history, at, policy, viewer))
 }
 
 spec data State { is_engaged: Bool, shown: List<Event>, waiting: List<Event>, sealed: List<Event> }
 
-spec fn Feed.matches(self, state: State) -> Bool {
-  @is_engaged == state.is_engaged
-    and @shown == state.shown
-    and @waiting == state.waiting
-    and @sealed == state.sealed
+spec fn Feed.matches(self, history: [Event], policy: Policy, viewer: Viewer) -> Bool {
+  places = places_after(history, policy, viewer.party)
+  @is_engaged == is_engaged(history, viewer.party)
+    and @shown == visible(history, policy, viewer)
+    and @waiting == places.waiting
+    and @sealed == places.sealed
 }
 
 spec fn state_after(history: [Event], policy: Policy, viewer: Party) -> State {
