@@ -3,12 +3,16 @@ import printf
 import ./blinded/entries { Entry, Mention }
 import ./blinded/events { Role }
 import ./blinded/views { Page }
+import ./blinded/warnings { Warning }
 
 pub fn page_text(page: Page) -> Text {
   recused = if page.is_recused { " (recused)" } else { "" }
   var text = "{title(page.role)}'s view{recused}, {page.total.with_noun("event", "events")}\n"
   for entry in page.entries {
-    text.add("{entry.number}. {entry.date} {mention_text(entry.by)} {action_text(entry)}\n")
+    text.add("{entry.number}. {entry.date} {mention_text(entry.by)} {action_text(entry)}")
+    if entry.report_id is some(id) { text.add(" [{printf.replace_control_chars(id)}]") }
+    if entry.warning is some(warning) { text.add(" ({warning_text(warning)})") }
+    text.add("\n")
 
     // The bar keeps a line of someone's text from passing for an entry.
     for line in entry.text.lines() { text.add("   | {printf.replace_control_chars(line)}\n") }
@@ -43,6 +47,11 @@ fn mention_text(mention: Mention) -> Text {
     :real(person) => "{printf.replace_control_chars(person)} ({mention.role.name})"
     :stand_in(number) => "{title(mention.role)} {number}"
   }
+}
+
+table warning_text(warning: Warning) -> Str {
+  :no_such_report       => "no such report"
+  :too_late_for_authors => "too late for the authors"
 }
 
 table title(role: Role) -> Str {

@@ -1,6 +1,8 @@
 // These tests run the real main on a simulated machine.
 import server/scenarios { CommandResult, run_command, start_command, write_file }
-import ./blinded/samples { ann, author, did, ed, editor, eve, reviewer, sent, signed_round }
+import ./blinded/samples {
+  ann, author, dated, decide, did, ed, editor, eve, redact, reported, reviewer, sent, signed_round,
+}
 
 const crows: [u8] = embed "../examples/crows.json"
 
@@ -85,6 +87,19 @@ test "a page as JSON" with scenarios {
       `{"role":"reviewer","is_recused":false,"entries":[{"number":1,"date":"2027-01-04",`
         + `"kind":"submission","by":{"role":"author","name":{"stand_in":1}},`
         + `"text":"Tool use in urban crows"}],"total":7,"has_more":true,"next":"after-1"}`
+    )
+  })
+}
+
+test "an entry's JSON has an id and a warning only where there is one" with scenarios {
+  with_tool(() => {
+    write_history("late", dated(reported + [decide, redact]))
+    expect run_command("late Eve --after after-7 --json") == printed(
+      `{"role":"editor","is_recused":false,"entries":[{"number":8,"date":"2027-01-08",`
+        + `"kind":{"decision":"revise"},"by":{"role":"editor","name":"you"},"text":"Dear Ann"},`
+        + `{"number":9,"date":"2027-01-09","kind":"redaction","by":{"role":"editor","name":"you"},`
+        + `"to":{"role":"reviewer","name":{"real":"Ravi"}},"text":"Sound","report_id":"r1",`
+        + `"warning":"too_late_for_authors"}],"total":9,"has_more":false,"next":"after-9"}`
     )
   })
 }

@@ -8,6 +8,7 @@ import ./blinded/samples {
   sent, withhold,
 }
 import ./blinded/views { Page }
+import ./blinded/warnings { Warning }
 import ./display
 
 // The person's whole view, once these events have followed the two reports.
@@ -191,4 +192,62 @@ test "a screening counts though its editor or its reviewer has recused" {
   expect reports([did(ravi, :recusal), withhold, decide], "Ann") == ["Too small"]
   expect reports([did(eve, :recusal), redact, did(ed, :decision(:revise))], "Ann")
     == ["Sound", "Too small"]
+}
+
+// The warnings of the events that follow the two reports.
+fn warnings_of(later: [Event], policy: Policy = Policy {}) -> List<Warning?> {
+  view(later, "Eve", policy).entries[reported.size..].map(entry => entry.warning)
+}
+
+test "an editor keeps a report as written, and gets the ids" {
+  expect view([redact, decide], "Eve").total == 9
+  expect printed([redact, decide], "Eve").ends_with("""
+    5. 2027-01-05 Rosa (reviewer) agreed to review
+    6. 2027-01-06 Ravi (reviewer) reported [r1]
+       | Sound. Ravi
+    7. 2027-01-07 Rosa (reviewer) reported [r2]
+       | Too small
+    8. 2027-01-08 You redacted a report by Ravi (reviewer) [r1]
+       | Sound
+    9. 2027-01-09 You decided: revise
+       | Dear Ann
+    """)
+}
+
+test "nobody else gets an id or a warning, nor does an editor who has recused" {
+  later = [redact, decide, withhold, screening(:withholding, ravi, "r9"), did(eve, :recusal)]
+  shown = view(later, each("Ann", "Ravi", "Rosa", "Eve"))
+  expect shown.entries.all(entry => entry.report_id is none and entry.warning is none)
+}
+
+test "an editor is warned of a screening that applies to no earlier report" {
+  later = [report(ravi, "r3", "Sound"), withhold, screening(:withholding, rosa, "r3"), decide]
+  expect warnings_of(later) == [none, none, :no_such_report, none]
+  expect printed([screening(:withholding, ravi, "r9"), report(ravi, "r9", "")], "Eve").ends_with("""
+    8. 2027-01-08 You withheld a report by Ravi (reviewer) [r9] (no such report)
+    9. 2027-01-09 Ravi (reviewer) reported [r9]
+    """)
+}
+
+test "an editor is warned once the authors' moment has passed, even for a withheld report" {
+  expect warnings_of([withhold, decide, redact, decide])
+    == [none, none, :too_late_for_authors, none]
+  expect printed([decide, redact], "Eve").contains(
+    "\n9. 2027-01-09 You redacted a report by Ravi (reviewer) [r1] (too late for the authors)\n"
+  )
+}
+
+test "the authors' moment is the policy's" {
+  expect warnings_of([redact], Policy { reports_to_authors: :at_once }) == [:too_late_for_authors]
+  expect warnings_of([decide, redact], Policy { reports_to_authors: :hidden }) == [none, none]
+}
+
+test "a screening that's late for one report has the warning, and still counts for another" {
+  later = [decide, report(ravi, "r1", "Still sound. Ravi"), redact, decide]
+  expect warnings_of(later) == [none, none, :too_late_for_authors, none]
+  expect reports(later, "Ann") == ["Sound. Ravi", "Too small", "Sound"]
+}
+
+test "an id can't forge an entry" {
+  expect printed([report(ravi, "r3]\n9. a", "")], "Eve").ends_with("reported [r3]�9. a]")
 }

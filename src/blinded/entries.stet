@@ -5,11 +5,12 @@ part proofs/entries
 
 import json { Json }
 import time
-import ./events { Event, Kind, Party, Person, Role }
+import ./events { Event, Kind, Party, Person, ReportId, Role }
 import ./policies { Policy }
 import ./proofs/letters { differ_only_in_letters, is_closed_letter }
 import ./proofs/swaps { Swap }
 import ./viewers { Viewer }
+import ./warnings { Ledger, Warning, warning_for }
 
 // A role's stand-ins count from 1, in the order in which this viewer first sees them. So one
 // viewer's "Reviewer 1" may be another's "Reviewer 2".
@@ -18,7 +19,18 @@ pub type Name = you | real(Person) | stand_in(Int)
 pub data Mention { role: Role, name: Name }
 
 // An event as one viewer sees it. Each viewer's entries are numbered from 1, with no gaps.
-pub data Entry { number: Int, date: time.Date, kind: Kind, by: Mention, to: Mention?, text: Text }
+pub data Entry {
+  number: Int,
+  date: time.Date,
+  kind: Kind,
+  by: Mention,
+  to: Mention?,
+  text: Text,
+  // Only an editor who isn't recused gets these two. Ids often count up, so one could betray the
+  // reports that came before it.
+  report_id: ReportId? = none,
+  warning: Warning? = none,
+}
 
 pub Entry is Json
 
@@ -57,7 +69,8 @@ internal fn blind(visible: [Event], policy: Policy, viewer: Viewer) -> List<Entr
   claim result.size == visible.size
   claim every at, entry in result { is_entry_for(entry, visible, at, policy, viewer) }
 
-  var cast = Cast {}, entries = List<Entry>()
+  gets_ids = viewer.party.role == :editor and not viewer.is_recused
+  var cast = Cast {}, ledger = Ledger(), entries = List<Entry>()
   for at, event in visible {
     invariant entries.size == at
     invariant every i, entry in entries { is_entry_for(entry, visible, i, policy, viewer) }
@@ -74,7 +87,11 @@ internal fn blind(visible: [Event], policy: Policy, viewer: Viewer) -> List<Entr
       by,
       to,
       text: if gets_text(viewer, event.kind, policy) { event.text } else { "" },
+      report_id: if gets_ids { event.report_id } else { none },
+      warning: if gets_ids { ledger.warning(event) } else { none },
     })
+
+    if gets_ids { ledger.add(event, at, policy) }
   }
 
   entries

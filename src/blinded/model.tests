@@ -7,6 +7,7 @@ import ./markers { Marker }
 import ./policies { Policy, Timing }
 import ./samples { day }
 import ./views { Page, Refusal, page }
+import ./warnings { Warning }
 
 // Each role has two people of its own. Sam turns up in any role, to make conflicts of interest.
 type Who = first | second | sam
@@ -176,10 +177,23 @@ fn model_has_text(sight: Sight, policy: Policy, kind: Kind) -> Bool {
   }
 }
 
+fn model_has_ids(sight: Sight) -> Bool { sight.me.role == :editor and not sight.is_recused }
+
+fn model_warning(history: [Event], policy: Policy, at: Int) -> Warning? {
+  if history[at].kind is not :redaction | :withholding { return none }
+  reports = List.filled_by(at, i => i).filter(i => model_screens(history[at], history[i]))
+  if reports.is_empty() { return :no_such_report }
+
+  an_author = Party { role: :author, person: "any author" }
+  is_late = reports.any(i => model_time(history[..at], policy, an_author, i) is not none)
+  if is_late { :too_late_for_authors } else { none }
+}
+
 fn model_entries(history: [Event], policy: Policy, sight: Sight) -> List<Entry> {
   seen = sight.positions.flat_map(at => parties(history[at]))
   List.filled_by(sight.positions.size, index => {
-    event = model_event(history, sight, sight.positions[index])
+    at = sight.positions[index]
+    event = model_event(history, sight, at)
     Entry {
       number: index + 1,
       date: event.date,
@@ -187,6 +201,8 @@ fn model_entries(history: [Event], policy: Policy, sight: Sight) -> List<Entry> 
       by: model_mention(sight, policy, seen, event.by),
       to: event.to.map(to => model_mention(sight, policy, seen, to)),
       text: if model_has_text(sight, policy, event.kind) { event.text } else { "" },
+      report_id: if model_has_ids(sight) { event.report_id } else { none },
+      warning: if model_has_ids(sight) { model_warning(history, policy, at) } else { none },
     }
   })
 }
@@ -258,7 +274,8 @@ test "the pages add up to the model's view" (world: World, policy: Policy, size:
   }
 }
 
-// The other history has each redacted report written with its new text, and no withheld one.
+// The other history has each redacted report written with its new text, and no withheld one. Its
+// ids are different too, except for an editor.
 test "dropping every hidden event and changing every hidden name and text changes no answer" (
   world: World,
   policy: Policy,
@@ -274,7 +291,9 @@ test "dropping every hidden event and changing every hidden name and text change
         event = model_event(history, sight, at)
         to = event.to.map(party => disguised(party, sight, policy))
         text: Text = if model_has_text(sight, policy, event.kind) { event.text } else { "Dear Sam" }
-        other.push(Event { ..event, by: disguised(event.by, sight, policy), to, text })
+        report_id =
+          event.report_id.map(id => ReportId(if model_has_ids(sight) { id } else { "#{at}" }))
+        other.push(Event { ..event, by: disguised(event.by, sight, policy), to, text, report_id })
       }
     }
 

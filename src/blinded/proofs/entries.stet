@@ -28,7 +28,13 @@ internal spec fn is_entry_for(
     else => false
   }
 
-  entry.number == at + 1 and is_copy and by_fits and to_fits
+  notes_fit = if viewer.party.role == :editor and not viewer.is_recused {
+    entry.report_id == event.report_id and entry.warning == warning_for(event, events[..at], policy)
+  } else {
+    entry.report_id is none and entry.warning is none
+  }
+
+  entry.number == at + 1 and is_copy and by_fits and to_fits and notes_fit
 }
 
 spec fn is_mention_of(
