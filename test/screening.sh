@@ -1,0 +1,53 @@
+#!/bin/sh
+# Runs the built program, $PROGRAM, on long histories in which every report is screened. A search of
+# the held reports for each screening would take minutes.
+set -eu
+
+# 100,000 reports all wait for one decision. Each is then redacted, and every second one withheld.
+# Rosa accepts last. With "one", every report is by one reviewer and has one id.
+history() {
+  awk -v sharing="$1" '
+    function event(kind, by, rest) {
+      printf ",{\"date\":\"2027-01-04\",\"kind\":%s,\"by\":%s%s}\n", kind, by, rest
+    }
+    function key(n) { return sharing == "one" ? 1 : n }
+    function reviewer(n) { return "{\"role\":\"reviewer\",\"person\":\"rev" key(n) "\"}" }
+    function about(n, text) { return ",\"report_id\":\"id" key(n) "\",\"text\":\"" text "\"" }
+    BEGIN {
+      eve = "{\"role\":\"editor\",\"person\":\"Eve\"}"
+      print "{\"events\":[{\"date\":\"2027-01-04\",\"kind\":\"submission\","
+      print "\"by\":{\"role\":\"author\",\"person\":\"Ann\"}}"
+      for (n = 1; n <= 100000; n++) event("\"report\"", reviewer(n), about(n, "secret"))
+      for (n = 1; n <= 100000; n++) {
+        event("\"redaction\"", eve, ",\"to\":" reviewer(n) about(n, "Fine " n))
+        if (n % 2 == 1) event("\"withholding\"", eve, ",\"to\":" reviewer(n) about(n, "secret"))
+      }
+      event("{\"decision\":\"revise\"}", eve, ",\"text\":\"Dear Ann\"")
+      event("\"acceptance\"", "{\"role\":\"reviewer\",\"person\":\"Rosa\"}", "")
+      event("\"withholding\"", eve, ",\"to\":" reviewer(2) about(2, "secret"))
+      print "]}"
+    }'
+}
+
+view() { timeout 30 "$PROGRAM" "$1" "$2" > "$2"; }
+
+expect_line() {
+  grep -qxF -- "$2" "$1" || { echo "expected the line '$2' in $1"; exit 1; }
+}
+
+history many > many.json
+for person in Ann Rosa Eve; do view many.json "$person"; done
+expect_line Ann "Author's view, 50,002 events"
+expect_line Ann "50001. 2027-01-04 Reviewer 50000 reported"
+expect_line Ann "   | Fine 100000"
+expect_line Rosa "Reviewer's view, 50,003 events"
+if grep -E 'rev[0-9]|id[0-9]|secret' Ann Rosa || grep Ann Rosa; then echo "a view leaks"; exit 1; fi
+
+late="You withheld a report by rev2 (reviewer) [id2] (too late for the authors)"
+expect_line Eve "250004. 2027-01-04 $late"
+[ "$(grep -cE 'too late|no such' Eve)" = 1 ]
+
+history one > one.json
+for person in Ann Eve; do view one.json "$person"; done
+[ "$(grep -cxF '   | Fine 100000' Ann)" = 100000 ]
+[ "$(grep -cE 'too late|no such' Eve)" = 1 ]
