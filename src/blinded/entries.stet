@@ -7,7 +7,7 @@ import json { Json }
 import time
 import ./events { Event, Kind, Party, Person, ReportId, Role }
 import ./policies { Policy }
-import ./proofs/letters { differ_only_in_letters, is_closed_letter }
+import ./proofs/letters { is_closed_letter, read_alike }
 import ./proofs/swaps { Swap }
 import ./viewers { Viewer }
 import ./warnings { Ledger, Warning, warning_for }
@@ -78,6 +78,14 @@ internal fn blind(visible: [Event], policy: Policy, viewer: Viewer) -> List<Entr
       cast.people(role) == strangers(visible[..at], role, policy, viewer)
     }
 
+    invariant if gets_ids { ledger.covers(visible[..at], policy) }
+
+    proof {
+      if gets_ids {
+        warnings.warning_is_exact(ledger, event, visible[..at], policy)
+      }
+    }
+
     by = cast.mention(event.by, policy, viewer)
     to = if event.to is some(party) { cast.mention(party, policy, viewer) } else { none }
     entries.push(Entry {
@@ -91,7 +99,7 @@ internal fn blind(visible: [Event], policy: Policy, viewer: Viewer) -> List<Entr
       warning: if gets_ids { ledger.warning(event) } else { none },
     })
 
-    if gets_ids { ledger.add(event, at, policy) }
+    if gets_ids { ledger.add(visible, at, policy) }
   }
 
   entries

@@ -1,13 +1,12 @@
 // Picks the events that a viewer may see, in the order in which they became visible. An event that
 // was held back joins the end when it's released, so nothing that was shown before it moves. A
 // report is screened as it joins, so no later redaction or withholding can change it.
-part proofs/feeds, proofs/sources
+part proofs/feeds, proofs/sources, proofs/twins, proofs/removals
 
 import ./events { Event, Party }
 import ./policies { Policy }
-import ./proofs/letters { differ_only_in_letters }
 import ./proofs/swaps { Swap }
-import ./screenings { Screenings, screens }
+import ./screenings { Screenings, last_screening, screened, screens }
 import ./viewers { Viewer, kept_after_recusal, kept_events, recuses }
 
 internal fn visible_events(history: [Event], policy: Policy, viewer: Viewer) -> List<Event> {
@@ -36,12 +35,14 @@ type Feed {
 }
 
 fn Feed.add(edit self, history: [Event], at: Int, policy: Policy, viewer: Viewer) {
-  proved require 0 <= at < history.size, @matches(history[..at], policy, viewer)
+  proved require 0 <= at < history.size, not viewer.is_recused
+  proved require @matches(history[..at], policy, viewer)
 
   claim @matches(history[..at + 1], policy, viewer)
 
+  proof visible_takes_a_step(history[..at + 1], policy, viewer)
   event = history[at]
-  @screenings.add(event, at)
+  @screenings.add(history, at)
   match policy.access(viewer.party, event) {
     :denied => return
     :direct => @shown.push(event)
@@ -54,11 +55,17 @@ fn Feed.add(edit self, history: [Event], at: Int, policy: Policy, viewer: Viewer
 
   if event.by == viewer.party and event.kind == :acceptance { @is_engaged = true }
   if event.by == viewer.party and event.kind == :decline { @is_engaged = false }
-  if @is_engaged { @catch_up(history) }
+  if @is_engaged { @catch_up(history[..at + 1]) }
 }
 
 fn Feed.catch_up(edit self, history: [Event]) {
-  for at in @waiting {
+  proved require @screenings.covers(history), every at in @waiting { 0 <= at < history.size }
+
+  claim @shown == (old @shown) + all_screened(history, old @waiting) and @waiting.size == 0
+
+  for i, at in @waiting {
+    invariant @shown == (old @shown) + all_screened(history, @waiting[..i])
+
     if @screenings.apply(history, at) is some(event) { @shown.push(event) }
   }
 
@@ -86,12 +93,26 @@ internal spec fn as_received(history: [Event], at: Int, policy: Policy, viewer: 
   }
 }
 
+// Whether this is the screening that counts for a report that's due to the viewer.
+internal spec fn settles_a_report(
+  history: [Event],
+  at: Int,
+  policy: Policy,
+  viewer: Viewer,
+) -> Bool {
+  any i in 0..history.size {
+    screening_of(history, i, policy, viewer) == at and is_due(history, i, policy, viewer)
+  }
+}
+
 // The position of the screening that counts for the event at this one. It's the last that was
 // recorded before the event was due. Editors and its writer have a report at once, so none counts.
 internal spec fn screening_of(history: [Event], at: Int, policy: Policy, viewer: Viewer) -> Int? {
   claim if result is some(i) {
     0 <= at < i < history.size and screens(history[i], history[at])
   }
+
+  claim if result is some(i) { not is_due(history[..i], at, policy, viewer) }
 
   last = history.size - 1
   if not (0 <= at < last) { return none }

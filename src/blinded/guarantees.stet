@@ -15,7 +15,9 @@ fn answer(
   :shown(page(history, policy, person, after, size) catch refusal { return :refused(refusal) })
 }
 
-// A hidden event leaves no trace. To compare two histories, remove theirs one at a time.
+// A hidden event leaves no trace. To compare two histories, remove theirs one at a time. A report
+// that was withheld in time is hidden too. The one exception is the screening that counts for a
+// report whose turn has come.
 pub proof fn hidden_events_leave_no_trace(
   history: [Event],
   at: Int,
@@ -27,7 +29,7 @@ pub proof fn hidden_events_leave_no_trace(
 ) {
   require 0 <= at < history.size, purged == history.without(at)
   require if Viewer.find(history, person) is some(viewer) {
-    not may_see(history, at, policy, viewer)
+    not may_see(history, at, policy, viewer) and not settles_a_report(history, at, policy, viewer)
   }
 
   claim answer(history, policy, person, after, size) == answer(purged, policy, person, after, size)
@@ -108,7 +110,8 @@ pub proof fn only_permitted_events_are_shown(
       and Viewer.find(history, person) is some(viewer) {
     every entry in shown.entries {
       at = sources(history, policy, viewer)[entry.number - 1]
-      tells_of(entry, history[at], policy, viewer) and may_see(history, at, policy, viewer)
+      tells_of(entry, as_received(history, at, policy, viewer), policy, viewer)
+        and may_see(history, at, policy, viewer)
     }
   }
 
@@ -163,7 +166,9 @@ pub proof fn permitted_events_are_shown_once(
     permitted = range_list(0, history.size).filter(at => may_see(history, at, policy, viewer))
     is_permutation(places, permitted)
       and shown.entries.size == permitted.size
-      and every i, entry in shown.entries { tells_of(entry, history[places[i]], policy, viewer) }
+      and every i, entry in shown.entries {
+        tells_of(entry, as_received(history, places[i], policy, viewer), policy, viewer)
+      }
   }
 
   if Viewer.find(history, person) is some(viewer) {

@@ -22,6 +22,17 @@ pub proof fn confidential_events_stay_hidden(
 
   if Viewer.find(history, person) is some(viewer) {
     feeds.sources_are_exact(history, policy, viewer)
+
+    // With this step, the proof needs no long search.
+    prove if not viewer.is_recused {
+      every event in visible(history, policy, viewer) {
+        event.involves(viewer.party) or match viewer.party.role {
+          :editor => true
+          :author => is_for_authors(event.kind, policy)
+          :reviewer => is_for_reviewers(event.kind, policy)
+        }
+      }
+    }
   }
 }
 
@@ -98,18 +109,12 @@ pub proof fn letters_tell_an_author_nothing(
     answer(history, policy, person, after, size) == answer(reworded, policy, person, after, size)
   }
 
-  prove Viewer.find(history, person) == Viewer.find(reworded, person)
-
   if Viewer.find(history, person) is some(viewer) and viewer.party.role == :author {
-    feeds.sources_ignore_letters(history, reworded, policy, viewer)
-    feeds.sources_are_exact(history, policy, viewer)
-    feeds.sources_are_exact(reworded, policy, viewer)
-    entries.blind_ignores_letters(
-      visible(history, policy, viewer),
-      visible(reworded, policy, viewer),
-      policy,
-      viewer,
-    )
+    prove every at in 0..history.size { arrives_alike(history, reworded, at, policy, viewer) } by {
+      feeds.screening_is_alike(history, reworded, at, policy, viewer)
+    }
+
+    twins_get_one_answer(history, reworded, policy, viewer, after, size)
   }
 }
 
@@ -130,7 +135,10 @@ pub proof fn editors_miss_nothing(
     }
   }
 
-  feeds.editor_gets_all(history, policy, Party { role: :editor, person })
+  feeds.editor_gets_all(history, policy, Viewer {
+    party: Party { role: :editor, person },
+    is_recused: false,
+  })
 }
 
 // Being invited isn't enough to read a review: a reviewer has to accept first.

@@ -13,15 +13,29 @@ internal fn report_key(event: Event) -> ReportKey? {
 // Where in the history the last screening with each key is.
 internal type Screenings { last: Map<ReportKey, Int> }
 
-internal fn Screenings.new() -> Screenings { Screenings { last: Map() } }
+internal fn Screenings.new() -> Screenings {
+  claim result.covers([])
 
-internal fn Screenings.add(edit self, event: Event, at: Int) {
+  Screenings { last: Map() }
+}
+
+internal fn Screenings.add(edit self, history: [Event], at: Int) {
+  proved require 0 <= at < history.size, @covers(history[..at])
+
+  claim @covers(history[..at + 1])
+
+  event = history[at]
   if is_screening(event.kind) and report_key(event) is some(key) { @last.put(key, at) }
 }
 
 // Returns the event at this position as it may be passed on now, or none if it's withheld.
 internal fn Screenings.apply(self, history: [Event], at: Int) -> Event? {
+  proved require 0 <= at < history.size, @covers(history)
+
+  claim result == screened(history, at)
+
   event = history[at]
+  if event.kind != :report { return event }
   key = report_key(event) else return event
   last = @last.get(key) else return event
   if last <= at { return event }
@@ -36,4 +50,40 @@ internal spec fn screens(screening: Event, report: Event) -> Bool {
     and report.kind == :report
     and screening.to == report.by
     and screening.report_id == report.report_id
+}
+
+internal spec fn screened(history: [Event], at: Int) -> Event? {
+  event = try history.get(at)
+  last = last_screening(history, at) else return event
+  if history[last].kind == :withholding {
+    none
+  } else {
+    Event { ..event, text: history[last].text }
+  }
+}
+
+internal spec fn last_screening(history: [Event], at: Int) -> Int? {
+  claim if result is some(i) {
+    0 <= at < i < history.size and screens(history[i], history[at])
+  }
+
+  claim every i, event in history {
+    if 0 <= at < i and screens(event, history[at]) { result is some(last) and i <= last }
+  }
+
+  end = history.size - 1
+  if not (0 <= at < end) { return none }
+  if screens(history[end], history[at]) { end } else { last_screening(history[..end], at) }
+}
+
+internal spec fn Screenings.covers(self, history: [Event]) -> Bool {
+  is_sound = every key, at in @last {
+    0 <= at < history.size and is_screening(history[at].kind) and report_key(history[at]) == key
+  }
+
+  is_sound and every at, event in history {
+    if is_screening(event.kind) and report_key(event) is some(key) {
+      @last.get(key) is some(last) and at <= last
+    }
+  }
 }

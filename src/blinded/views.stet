@@ -1,13 +1,16 @@
 // The library's one call, `page`, which shows a person their own view of a submission's history.
-part guarantees, harms
+part guarantees, harms, proofs/views
 
 import json { Json }
 import ./entries { Entry, Mention, blind }
 import ./events { Event, Kind, Party, Person, Role }
-import ./feeds { may_see, sources, visible, visible_events }
+import ./feeds {
+  as_received, is_withheld, may_see, screening_of, settles_a_report, sources, visible,
+  visible_events,
+}
 import ./markers { Marker }
 import ./policies { Policy }
-import ./proofs/letters { differ_only_in_letters, is_closed_letter }
+import ./proofs/letters { are_twins, differ_only_in_letters, is_closed_letter }
 import ./proofs/swaps { Swap }
 import ./viewers { Viewer }
 

@@ -14,9 +14,18 @@ internal type Ledger {
   released_until: Int,
 }
 
-internal fn Ledger.new() -> Ledger { Ledger { first: Map(), released_until: 0 } }
+internal fn Ledger.new() -> Ledger {
+  claim every policy: Policy { result.covers([], policy) }
 
-internal fn Ledger.add(edit self, event: Event, at: Size, policy: Policy) {
+  Ledger { first: Map(), released_until: 0 }
+}
+
+internal fn Ledger.add(edit self, history: [Event], at: Int, policy: Policy) {
+  proved require 0 <= at < history.size, @covers(history[..at], policy)
+
+  claim @covers(history[..at + 1], policy)
+
+  event = history[at]
   if event.kind == :report and report_key(event) is some(key) and not @first.has(key) {
     @first.put(key, at)
   }
@@ -52,4 +61,29 @@ spec fn is_past_for_authors(history: [Event], at: Int, policy: Policy) -> Bool {
     :after_decision => any i, later in history { i > at and later.kind is :decision(_) }
     :at_once => true
   }
+}
+
+internal spec fn Ledger.covers(self, history: [Event], policy: Policy) -> Bool {
+  is_sound = every key, at in @first {
+    0 <= at < history.size and history[at].kind == :report and report_key(history[at]) == key
+  }
+
+  is_complete = every at, event in history {
+    if event.kind == :report and report_key(event) is some(key) {
+      @first.get(key) is some(first) and first <= at
+    }
+  }
+
+  is_sound and is_complete and match policy.reports_to_authors {
+    :hidden => @released_until == 0
+    :after_decision =>
+      @released_until == (history.find_last_where(event => event.kind is :decision(_)) else 0)
+    :at_once => @released_until == history.size
+  }
+}
+
+internal proof fn warning_is_exact(ledger: Ledger, event: Event, earlier: [Event], policy: Policy) {
+  require ledger.covers(earlier, policy)
+
+  claim ledger.warning(event) == warning_for(event, earlier, policy)
 }

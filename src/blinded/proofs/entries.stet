@@ -88,6 +88,9 @@ internal proof fn recused_ignore_policy(
   viewer: Viewer,
 ) {
   require viewer.is_recused
+  require if viewer.party.role == :reviewer {
+    every event in events { event.kind is not :decision(_) }
+  }
 
   claim blind(events, one, viewer) == blind(events, other, viewer)
 
@@ -99,14 +102,15 @@ internal proof fn recused_ignore_policy(
   }
 }
 
-// An author's entries are the same whatever the letters say.
+// Ids and closed letters make no difference to the entries of a viewer who doesn't get them.
 internal proof fn blind_ignores_letters(
   events: [Event],
   reworded: [Event],
   policy: Policy,
   viewer: Viewer,
 ) {
-  require differ_only_in_letters(events, reworded), viewer.party.role == :author
+  require read_alike(events, reworded, viewer.party.role, policy)
+  require viewer.party.role != :editor or viewer.is_recused
 
   claim blind(events, policy, viewer) == blind(reworded, policy, viewer)
 

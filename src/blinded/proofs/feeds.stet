@@ -10,12 +10,20 @@ internal spec fn visible(history: [Event], policy: Policy, viewer: Viewer) -> [E
 
 // What the viewer gets of the events at these positions.
 spec fn delivered(history: [Event], places: [Int], policy: Policy, viewer: Viewer) -> [Event] {
-  places
-    .filter(at => may_see(history, at, policy, viewer))
-    .map(at => as_received(history, at, policy, viewer))
+  claim result.size <= places.size
+
+  at = places.last() else return []
+  earlier = delivered(history, places[..places.size - 1], policy, viewer)
+  if not (0 <= at < history.size) or is_withheld(history, at, policy, viewer) { return earlier }
+  earlier + [as_received(history, at, policy, viewer)]
 }
 
-spec data State { is_engaged: Bool, shown: List<Event>, waiting: List<Event>, sealed: List<Event> }
+// What someone gets who catches up with them now.
+spec fn all_screened(history: [Event], places: [Int]) -> [Event] {
+  at = places.last() else return []
+  earlier = all_screened(history, places[..places.size - 1])
+  if screened(history, at) is some(event) { earlier + [event] } else { earlier }
+}
 
 spec fn Feed.matches(self, history: [Event], policy: Policy, viewer: Viewer) -> Bool {
   places = places_after(history, policy, viewer.party)
@@ -23,88 +31,104 @@ spec fn Feed.matches(self, history: [Event], policy: Policy, viewer: Viewer) -> 
     and @shown == visible(history, policy, viewer)
     and @waiting == places.waiting
     and @sealed == places.sealed
+    and @screenings.covers(history)
 }
 
-spec fn state_after(history: [Event], policy: Policy, viewer: Party) -> State {
-  claim result.is_engaged == is_engaged(history, viewer)
-  claim if result.is_engaged { result.waiting.size == 0 }
-  claim result.shown.size + result.waiting.size + result.sealed.size <= history.size
+// Once an event is due it stays so, and no later screening counts for it.
+proof fn due_is_final(history: [Event], size: Int, at: Int, policy: Policy, viewer: Viewer) {
+  require 0 <= at < size <= history.size, is_due(history[..size], at, policy, viewer)
 
-  last = history.last()
-    else return State { is_engaged: viewer.role != :reviewer, shown: [], waiting: [], sealed: [] }
+  claim is_due(history, at, policy, viewer)
+  claim screening_of(history, at, policy, viewer)
+    == screening_of(history[..size], at, policy, viewer)
 
-  next_state(state_after(history[..history.size - 1], policy, viewer), last, policy, viewer)
-}
-
-spec fn next_state(state: State, event: Event, policy: Policy, viewer: Party) -> State {
-  access = policy.access(viewer, event)
-  if access == :denied { return state }
-
-  is_release = releases(event, policy, viewer)
-  shown = if access == :direct { state.shown + [event] } else { state.shown }
-  released = if is_release { state.waiting + state.sealed } else { state.waiting }
-  waiting = if access == :when_engaged { released + [event] } else { released }
-  held = if access == :after_release { state.sealed + [event] } else { state.sealed }
-  sealed = if is_release { [] } else { held }
-  is_reply = event.by == viewer and event.kind is :acceptance | :decline
-  if (if is_reply { event.kind == :acceptance } else { state.is_engaged }) {
-    State { is_engaged: true, shown: shown + waiting, waiting: [], sealed }
-  } else {
-    State { is_engaged: false, shown, waiting, sealed }
+  if size < history.size {
+    due_is_final(history[..history.size - 1], size, at, policy, viewer)
   }
 }
 
-// Removing an event that the viewer may not see leaves their events as they were.
-internal proof fn hidden_event_is_ignored(
+// Until then, every screening of it counts, and so the last one wins.
+proof fn last_screening_counts(history: [Event], at: Int, policy: Policy, viewer: Viewer) {
+  require 0 <= at < history.size
+
+  spec earlier = history[..history.size - 1]
+
+  require at == earlier.size or not is_due(earlier, at, policy, viewer)
+
+  claim screening_of(history, at, policy, viewer) == last_screening(history, at)
+
+  if at < earlier.size {
+    if at < earlier.size - 1 and is_due(earlier[..earlier.size - 1], at, policy, viewer) {
+      due_is_final(earlier, earlier.size - 1, at, policy, viewer)
+    }
+
+    last_screening_counts(earlier, at, policy, viewer)
+  }
+}
+
+proof fn delivered_is_final(
   history: [Event],
-  at: Int,
+  size: Int,
+  places: [Int],
   policy: Policy,
   viewer: Viewer,
 ) {
-  require 0 <= at < history.size, not may_see(history, at, policy, viewer)
+  require 0 <= size <= history.size
+  require every at in places {
+    0 <= at < size and is_due(history[..size], at, policy, viewer)
+  }
 
-  claim visible(history, policy, viewer) == visible(history.without(at), policy, viewer)
+  claim delivered(history, places, policy, viewer)
+    == delivered(history[..size], places, policy, viewer)
 
-  if viewer.is_recused {
-    kept_ignores(history, at, viewer.party)
-  } else {
-    feed_ignores(history, at, policy, viewer)
+  if places.last() is some(at) {
+    due_is_final(history, size, at, policy, viewer)
+    delivered_is_final(history, size, places[..places.size - 1], policy, viewer)
   }
 }
 
-proof fn kept_ignores(history: [Event], at: Int, party: Party) {
-  require 0 <= at < history.size
-  require (any i in 0..at { recuses(history[i], party) })
-    or not (history[at].involves(party) or recuses(history[at], party))
+proof fn delivered_is_screened(
+  history: [Event],
+  done: [Int],
+  places: [Int],
+  policy: Policy,
+  viewer: Viewer,
+) {
+  require every at in places {
+    0 <= at < history.size
+      and (at == history.size - 1 or not is_due(history[..history.size - 1], at, policy, viewer))
+  }
 
-  claim kept_events(history, party) == kept_events(history.without(at), party)
+  claim delivered(history, done + places, policy, viewer)
+    == delivered(history, done, policy, viewer) + all_screened(history, places)
+
+  if places.last() is some(at) {
+    rest = places[..places.size - 1]
+    last_screening_counts(history, at, policy, viewer)
+    delivered_is_screened(history, done, rest, policy, viewer)
+    prove (done + places)[..done.size + rest.size] == done + rest
+  }
 }
 
-// The two feeds differ only in what they still hold back.
-proof fn feed_ignores(history: [Event], at: Int, policy: Policy, viewer: Viewer) {
-  require 0 <= at < history.size, not viewer.is_recused, not may_see(history, at, policy, viewer)
+// The last event adds itself if it's direct, and then whatever an engaged viewer was waiting for.
+proof fn visible_takes_a_step(history: [Event], policy: Policy, viewer: Viewer) {
+  require history.size > 0, not viewer.is_recused
 
-  spec party = viewer.party
-  spec full = state_after(history, policy, party)
-  spec purged = state_after(history.without(at), policy, party)
-  spec access = policy.access(party, history[at])
-  claim full.shown == purged.shown and full.is_engaged == purged.is_engaged
-  claim if access == :denied {
-    full.waiting == purged.waiting and full.sealed == purged.sealed
-  }
+  spec at = history.size - 1
+  spec before = places_after(history[..at], policy, viewer.party)
+  spec is_direct = policy.access(viewer.party, history[at]) == :direct
+  spec waiting = waiting_with(before, history[at], at, policy, viewer.party)
+  spec joining = if is_engaged(history, viewer.party) { waiting } else { [] }
+  spec own = if is_direct { [history[at]] } else { [] }
+  claim visible(history, policy, viewer)
+    == visible(history[..at], policy, viewer) + own + all_screened(history, joining)
 
-  claim if access == :after_release
-      and every i in at + 1..history.size { not releases(history[i], policy, party) } {
-    full.waiting == purged.waiting
-  }
-
-  earlier = history[..history.size - 1]
-  if at < earlier.size {
-    prove history.without(at)[..earlier.size - 1] == earlier.without(at)
-    feed_ignores(earlier, at, policy, viewer)
-  } else {
-    prove history.without(at) == earlier
-  }
+  only_shown_are_due(history[..at], policy, viewer)
+  delivered_is_final(history, at, before.shown, policy, viewer)
+  spec done = if is_direct { before.shown + [at] } else { before.shown }
+  prove places_after(history, policy, viewer.party).shown == done + joining
+  prove delivered(history, done, policy, viewer) == visible(history[..at], policy, viewer) + own
+  delivered_is_screened(history, done, joining, policy, viewer)
 }
 
 // Later events only add to the end of what an active viewer sees.
@@ -115,60 +139,7 @@ internal proof fn visible_only_grows(history: [Event], size: Int, policy: Policy
 
   if size < history.size {
     visible_only_grows(history[..history.size - 1], size, policy, viewer)
-  }
-}
-
-// Who the other people are has no bearing on which events are shown.
-internal proof fn visible_follows_swap(
-  history: [Event],
-  swap: Swap,
-  policy: Policy,
-  viewer: Viewer,
-) {
-  require swap.spares(viewer.party.person)
-
-  claim visible(swap.events(history), policy, viewer)
-    == swap.events(visible(history, policy, viewer))
-
-  if viewer.is_recused {
-    kept_follows_swap(history, swap, viewer.party)
-  } else {
-    feed_follows_swap(history, swap, policy, viewer.party)
-  }
-}
-
-proof fn kept_follows_swap(history: [Event], swap: Swap, party: Party) {
-  require swap.spares(party.person)
-
-  claim kept_events(swap.events(history), party) == swap.events(kept_events(history, party))
-
-  spec end = history.find_where(event => recuses(event, party))
-  prove swap.events(history).find_where(event => recuses(event, party)) == end
-  own_follows_swap(history[..end else history.size], swap, party)
-}
-
-proof fn own_follows_swap(history: [Event], swap: Swap, party: Party) {
-  require swap.spares(party.person)
-
-  claim swap.events(history).filter(event => event.involves(party))
-    == swap.events(history.filter(event => event.involves(party)))
-
-  if history.size > 0 { own_follows_swap(history[..history.size - 1], swap, party) }
-}
-
-proof fn feed_follows_swap(history: [Event], swap: Swap, policy: Policy, viewer: Party) {
-  require swap.spares(viewer.person)
-
-  spec real = state_after(history, policy, viewer)
-  spec swapped = state_after(swap.events(history), policy, viewer)
-  claim swapped.is_engaged == real.is_engaged and swapped.shown == swap.events(real.shown)
-  claim swapped.waiting == swap.events(real.waiting) and swapped.sealed == swap.events(real.sealed)
-
-  if history.last() is some(last) {
-    earlier = history[..history.size - 1]
-    feed_follows_swap(earlier, swap, policy, viewer)
-    prove swap.events(history)[..earlier.size] == swap.events(earlier)
-    prove policy.access(viewer, swap.event(last)) == policy.access(viewer, last)
+    visible_takes_a_step(history, policy, viewer)
   }
 }
 
@@ -182,11 +153,14 @@ internal proof fn never_engaged(history: [Event], viewer: Party) {
   if history.size > 0 { never_engaged(history[..history.size - 1], viewer) }
 }
 
-internal proof fn editor_gets_all(history: [Event], policy: Policy, viewer: Party) {
-  require viewer.role == :editor
+internal proof fn editor_gets_all(history: [Event], policy: Policy, viewer: Viewer) {
+  require viewer.party.role == :editor, not viewer.is_recused
 
-  claim state_after(history, policy, viewer).shown == history
-  claim state_after(history, policy, viewer).is_engaged
+  claim visible(history, policy, viewer) == history
+  claim is_engaged(history, viewer.party)
 
-  if history.size > 0 { editor_gets_all(history[..history.size - 1], policy, viewer) }
+  if history.size > 0 {
+    editor_gets_all(history[..history.size - 1], policy, viewer)
+    visible_takes_a_step(history, policy, viewer)
+  }
 }

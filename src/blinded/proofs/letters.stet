@@ -13,12 +13,26 @@ pub spec fn is_closed_letter(kind: Kind, role: Role, policy: Policy) -> Bool {
 
 // Whether two histories are the same, apart from what their letters say.
 pub spec fn differ_only_in_letters(one: [Event], other: [Event]) -> Bool {
+  are_twins(one, other) and every at, event in one {
+    event.report_id == other[at].report_id
+      and (event.text == other[at].text or is_letter(event.kind))
+  }
+}
+
+// Whether they're the same apart from ids, and from texts that are closed to this role.
+pub spec fn read_alike(one: [Event], other: [Event], role: Role, policy: Policy) -> Bool {
+  are_twins(one, other) and every at, event in one {
+    event.text == other[at].text or is_closed_letter(event.kind, role, policy)
+  }
+}
+
+// Whether they're the same apart from texts and ids.
+pub spec fn are_twins(one: [Event], other: [Event]) -> Bool {
   one.size == other.size and every at, event in one {
     twin = other[at]
-    (event.date == twin.date
-        and event.kind == twin.kind
-        and event.by == twin.by
-        and event.to == twin.to)
-      and (event.text == twin.text or is_letter(event.kind))
+    event.date == twin.date
+      and event.kind == twin.kind
+      and event.by == twin.by
+      and event.to == twin.to
   }
 }

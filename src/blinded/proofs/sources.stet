@@ -5,7 +5,9 @@ part of feeds
 // For each of the viewer's events, its position in the history.
 internal spec fn sources(history: [Event], policy: Policy, viewer: Viewer) -> [Int] {
   party = viewer.party
-  if not viewer.is_recused { return places_after(history, policy, party).shown }
+  if not viewer.is_recused {
+    return not_withheld(history, places_after(history, policy, party).shown, policy, viewer)
+  }
 
   match history.find_where(event => recuses(event, party)) {
     some(end) => own_places(history[..end], party) + [end]
@@ -13,10 +15,14 @@ internal spec fn sources(history: [Event], policy: Policy, viewer: Viewer) -> [I
   }
 }
 
+spec fn not_withheld(history: [Event], places: [Int], policy: Policy, viewer: Viewer) -> [Int] {
+  places.filter(at => not is_withheld(history, at, policy, viewer))
+}
+
 // The viewer gets every event that they may see exactly once, and no other.
 internal proof fn sources_are_exact(history: [Event], policy: Policy, viewer: Viewer) {
   spec places = sources(history, policy, viewer)
-  claim are_at(visible(history, policy, viewer), places, history)
+  claim are_from(visible(history, policy, viewer), places, history, policy, viewer)
   claim every at in 0..history.size {
     places.count_of(at) == Int(may_see(history, at, policy, viewer))
   }
@@ -26,13 +32,43 @@ internal proof fn sources_are_exact(history: [Event], policy: Policy, viewer: Vi
   if viewer.is_recused {
     end = history.find_where(event => recuses(event, viewer.party)) else history.size
     own_places_fit(history[..end], viewer.party)
+    prove every at in 0..history.size {
+      if is_due(history, at, policy, viewer) { screening_of(history, at, policy, viewer) is none }
+    }
   } else {
-    places_fit(history, policy, viewer.party)
+    delivered_fits(history, places_after(history, policy, viewer.party).shown, policy, viewer)
     prove every at in 0..history.size {
       places.count_of(at) == Int(may_see(history, at, policy, viewer))
     } by {
       is_in_one_place(history, at, policy, viewer)
     }
+  }
+}
+
+spec fn are_from(
+  events: [Event],
+  places: [Int],
+  history: [Event],
+  policy: Policy,
+  viewer: Viewer,
+) -> Bool {
+  events.size == places.size and every i, at in places {
+    0 <= at < history.size and events[i] == as_received(history, at, policy, viewer)
+  }
+}
+
+proof fn delivered_fits(history: [Event], places: [Int], policy: Policy, viewer: Viewer) {
+  require every at in places { 0 <= at < history.size }
+
+  spec kept = not_withheld(history, places, policy, viewer)
+  claim are_from(delivered(history, places, policy, viewer), kept, history, policy, viewer)
+  claim every at in 0..history.size {
+    kept.count_of(at)
+      == if is_withheld(history, at, policy, viewer) { 0 } else { places.count_of(at) }
+  }
+
+  if places.size > 0 {
+    delivered_fits(history, places[..places.size - 1], policy, viewer)
   }
 }
 
@@ -55,10 +91,16 @@ proof fn own_places_fit(history: [Event], party: Party) {
   if history.size > 0 { own_places_fit(history[..history.size - 1], party) }
 }
 
-// A `State`, with positions in place of its events.
+// Where a feed has each event. `shown` has the reports that were due but withheld, too.
 spec data Places { shown: List<Int>, waiting: List<Int>, sealed: List<Int> }
 
 spec fn places_after(history: [Event], policy: Policy, viewer: Party) -> Places {
+  claim if is_engaged(history, viewer) { result.waiting.size == 0 }
+  claim result.shown.size + result.waiting.size + result.sealed.size <= history.size
+  claim every at in result.shown { 0 <= at < history.size }
+  claim every at in result.waiting { 0 <= at < history.size }
+  claim every at in result.sealed { 0 <= at < history.size }
+
   last = history.last() else return Places { shown: [], waiting: [], sealed: [] }
   at = history.size - 1
   before = places_after(history[..at], policy, viewer)
@@ -67,8 +109,7 @@ spec fn places_after(history: [Event], policy: Policy, viewer: Party) -> Places 
 
   is_release = releases(last, policy, viewer)
   shown = if access == :direct { before.shown + [at] } else { before.shown }
-  released = if is_release { before.waiting + before.sealed } else { before.waiting }
-  waiting = if access == :when_engaged { released + [at] } else { released }
+  waiting = waiting_with(before, last, at, policy, viewer)
   held = if access == :after_release { before.sealed + [at] } else { before.sealed }
   sealed = if is_release { [] } else { held }
   if is_engaged(history, viewer) {
@@ -78,14 +119,20 @@ spec fn places_after(history: [Event], policy: Policy, viewer: Party) -> Places 
   }
 }
 
-proof fn places_fit(history: [Event], policy: Policy, viewer: Party) {
-  spec state = state_after(history, policy, viewer)
-  spec places = places_after(history, policy, viewer)
-  claim are_at(state.shown, places.shown, history)
-  claim are_at(state.waiting, places.waiting, history)
-  claim are_at(state.sealed, places.sealed, history)
+spec fn waiting_with(
+  before: Places,
+  event: Event,
+  at: Int,
+  policy: Policy,
+  viewer: Party,
+) -> [Int] {
+  released = if releases(event, policy, viewer) {
+    before.waiting + before.sealed
+  } else {
+    before.waiting
+  }
 
-  if history.size > 0 { places_fit(history[..history.size - 1], policy, viewer) }
+  if policy.access(viewer, event) == :when_engaged { released + [at] } else { released }
 }
 
 spec fn is_released(history: [Event], at: Int, policy: Policy, viewer: Party) -> Bool {
@@ -102,7 +149,7 @@ proof fn is_in_one_place(history: [Event], at: Int, policy: Policy, viewer: View
   require 0 <= at < history.size, not viewer.is_recused
 
   spec places = places_after(history, policy, viewer.party)
-  spec is_seen = may_see(history, at, policy, viewer)
+  spec is_seen = is_due(history, at, policy, viewer)
   spec is_free = is_released(history, at, policy, viewer.party)
   spec access = policy.access(viewer.party, history[at])
   claim places.shown.count_of(at) == Int(is_seen)
@@ -110,10 +157,23 @@ proof fn is_in_one_place(history: [Event], at: Int, policy: Policy, viewer: View
   claim places.sealed.count_of(at) == Int(access == :after_release and not is_free)
 
   earlier = history[..history.size - 1]
-  if at < earlier.size {
-    is_in_one_place(earlier, at, policy, viewer)
-  } else {
-    places_fit(earlier, policy, viewer.party)
+  if at < earlier.size { is_in_one_place(earlier, at, policy, viewer) }
+}
+
+proof fn only_shown_are_due(history: [Event], policy: Policy, viewer: Viewer) {
+  require not viewer.is_recused
+
+  spec places = places_after(history, policy, viewer.party)
+  claim every at in places.shown { is_due(history, at, policy, viewer) } by {
+    is_in_one_place(history, at, policy, viewer)
+  }
+
+  claim every at in places.waiting { not is_due(history, at, policy, viewer) } by {
+    is_in_one_place(history, at, policy, viewer)
+  }
+
+  claim every at in places.sealed { not is_due(history, at, policy, viewer) } by {
+    is_in_one_place(history, at, policy, viewer)
   }
 }
 
@@ -135,38 +195,4 @@ proof fn permitted_once(history: [Event], size: Int, at: Int, policy: Policy, vi
     == Int(0 <= at < size and may_see(history, at, policy, viewer))
 
   if size > 0 { permitted_once(history, size - 1, at, policy, viewer) }
-}
-
-// What the letters say has no bearing on which events are shown.
-internal proof fn sources_ignore_letters(
-  history: [Event],
-  reworded: [Event],
-  policy: Policy,
-  viewer: Viewer,
-) {
-  require differ_only_in_letters(history, reworded)
-
-  claim sources(history, policy, viewer) == sources(reworded, policy, viewer)
-
-  party = viewer.party
-  spec end = history.find_where(event => recuses(event, party))
-  prove reworded.find_where(event => recuses(event, party)) == end
-  places_ignore_letters(history, reworded, policy, party)
-  if end is some(at) {
-    places_ignore_letters(history[..at], reworded[..at], policy, party)
-  }
-}
-
-proof fn places_ignore_letters(history: [Event], reworded: [Event], policy: Policy, viewer: Party) {
-  require differ_only_in_letters(history, reworded)
-
-  claim own_places(history, viewer) == own_places(reworded, viewer)
-  claim is_engaged(history, viewer) == is_engaged(reworded, viewer)
-  claim places_after(history, policy, viewer) == places_after(reworded, policy, viewer)
-
-  if history.size > 0 {
-    at = history.size - 1
-    places_ignore_letters(history[..at], reworded[..at], policy, viewer)
-    prove policy.access(viewer, history[at]) == policy.access(viewer, reworded[at])
-  }
 }

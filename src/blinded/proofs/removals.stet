@@ -1,0 +1,156 @@
+// Compares a history with the one that's left when a hidden event is removed from it.
+part of feeds
+
+// Removing an event that the viewer may not see leaves their events as they were.
+internal proof fn hidden_event_is_ignored(
+  history: [Event],
+  at: Int,
+  policy: Policy,
+  viewer: Viewer,
+) {
+  require 0 <= at < history.size, not may_see(history, at, policy, viewer)
+  require not settles_a_report(history, at, policy, viewer)
+
+  claim visible(history, policy, viewer) == visible(history.without(at), policy, viewer)
+
+  if viewer.is_recused {
+    kept_ignores(history, at, viewer.party)
+  } else {
+    prove is_idle(history, at, policy, viewer.party)
+    places_ignore(history, at, policy, viewer.party)
+    only_shown_are_due(history, policy, viewer)
+    delivered_ignores(
+      history,
+      at,
+      places_after(history, policy, viewer.party).shown,
+      policy,
+      viewer,
+    )
+  }
+}
+
+proof fn kept_ignores(history: [Event], at: Int, party: Party) {
+  require 0 <= at < history.size
+  require (any i in 0..at { recuses(history[i], party) })
+    or not (history[at].involves(party) or recuses(history[at], party))
+
+  claim kept_events(history, party) == kept_events(history.without(at), party)
+}
+
+// Whether the event at this position has brought no other into the view.
+spec fn is_idle(history: [Event], gap: Int, policy: Policy, viewer: Party) -> Bool {
+  0 <= gap < history.size
+    and policy.access(viewer, history[gap]) != :direct
+    and not (releases(history[gap], policy, viewer) and is_engaged_since(history, gap, viewer))
+}
+
+// Where an event is once the one at `gap` has been removed.
+spec fn moved(at: Int, gap: Int) -> Int {
+  if at > gap { at - 1 } else { at }
+}
+
+spec fn all_moved(places: [Int], gap: Int) -> [Int] {
+  places.filter(at => at != gap).map(at => moved(at, gap))
+}
+
+// The two feeds differ only in that event, and in what they still hold back.
+proof fn places_ignore(history: [Event], gap: Int, policy: Policy, viewer: Party) {
+  require is_idle(history, gap, policy, viewer)
+
+  spec full = places_after(history, policy, viewer)
+  spec purged = places_after(history.without(gap), policy, viewer)
+  claim is_engaged(history.without(gap), viewer) == is_engaged(history, viewer)
+  claim purged.shown == all_moved(full.shown, gap)
+  claim if not releases(history[gap], policy, viewer) {
+    purged.waiting == all_moved(full.waiting, gap) and purged.sealed == all_moved(full.sealed, gap)
+  }
+
+  earlier = history[..history.size - 1]
+  if gap < earlier.size {
+    prove history.without(gap)[..earlier.size - 1] == earlier.without(gap)
+    places_ignore(earlier, gap, policy, viewer)
+  } else {
+    prove history.without(gap) == earlier
+    before = places_after(earlier, policy, viewer)
+    earlier_stay_put(before.shown, gap)
+    earlier_stay_put(before.waiting, gap)
+    earlier_stay_put(before.sealed, gap)
+  }
+}
+
+proof fn earlier_stay_put(places: [Int], gap: Int) {
+  require every at in places { at < gap }
+
+  claim all_moved(places, gap) == places
+
+  if places.size > 0 { earlier_stay_put(places[..places.size - 1], gap) }
+}
+
+proof fn moved_keeps_count(places: [Int], gap: Int, at: Int) {
+  require at != gap
+
+  claim all_moved(places, gap).count_of(moved(at, gap)) == places.count_of(at)
+
+  if places.size > 0 { moved_keeps_count(places[..places.size - 1], gap, at) }
+}
+
+proof fn due_ignores(history: [Event], gap: Int, at: Int, policy: Policy, viewer: Viewer) {
+  require is_idle(history, gap, policy, viewer.party), not viewer.is_recused
+  require 0 <= at < history.size, at != gap
+
+  claim is_due(history.without(gap), moved(at, gap), policy, viewer)
+    == is_due(history, at, policy, viewer)
+
+  places_ignore(history, gap, policy, viewer.party)
+  moved_keeps_count(places_after(history, policy, viewer.party).shown, gap, at)
+  is_in_one_place(history, at, policy, viewer)
+  is_in_one_place(history.without(gap), moved(at, gap), policy, viewer)
+}
+
+proof fn screening_ignores(history: [Event], gap: Int, at: Int, policy: Policy, viewer: Viewer) {
+  require is_idle(history, gap, policy, viewer.party), not viewer.is_recused
+  require 0 <= at < history.size, at != gap, screening_of(history, at, policy, viewer) != gap
+
+  claim screening_of(history.without(gap), moved(at, gap), policy, viewer)
+    == screening_of(history, at, policy, viewer).map(i => moved(i, gap))
+
+  earlier = history[..history.size - 1]
+  if gap == earlier.size {
+    prove history.without(gap) == earlier
+  } else if at < earlier.size {
+    prove history.without(gap)[..earlier.size - 1] == earlier.without(gap)
+    due_ignores(earlier, gap, at, policy, viewer)
+    if screening_of(history, at, policy, viewer) != earlier.size {
+      screening_ignores(earlier, gap, at, policy, viewer)
+    }
+  }
+}
+
+proof fn delivered_ignores(
+  history: [Event],
+  gap: Int,
+  places: [Int],
+  policy: Policy,
+  viewer: Viewer,
+) {
+  require is_idle(history, gap, policy, viewer.party), not viewer.is_recused
+  require not may_see(history, gap, policy, viewer),
+    not settles_a_report(history, gap, policy, viewer)
+  require every at in places {
+    0 <= at < history.size and is_due(history, at, policy, viewer)
+  }
+
+  claim delivered(history.without(gap), all_moved(places, gap), policy, viewer)
+    == delivered(history, places, policy, viewer)
+
+  if places.last() is some(at) {
+    rest = places[..places.size - 1]
+    delivered_ignores(history, gap, rest, policy, viewer)
+    if at == gap {
+      prove all_moved(places, gap) == all_moved(rest, gap)
+    } else {
+      prove all_moved(places, gap) == all_moved(rest, gap) + [moved(at, gap)]
+      screening_ignores(history, gap, at, policy, viewer)
+    }
+  }
+}

@@ -1,0 +1,48 @@
+part of views
+
+// Histories that differ only in texts and ids give one answer, if each event reaches the viewer
+// reading the same.
+proof fn twins_get_one_answer(
+  one: [Event],
+  other: [Event],
+  policy: Policy,
+  viewer: Viewer,
+  after: Marker?,
+  size: PageSize,
+) {
+  spec person = viewer.party.person
+
+  require are_twins(one, other), Viewer.find(one, person) == viewer
+  require viewer.party.role != :editor or viewer.is_recused
+  require every at in 0..one.size { arrives_alike(one, other, at, policy, viewer) }
+
+  claim answer(one, policy, person, after, size) == answer(other, policy, person, after, size)
+
+  prove Viewer.find(one, person) == Viewer.find(other, person)
+  feeds.sources_are_alike(one, other, policy, viewer)
+  feeds.sources_are_exact(one, policy, viewer)
+  feeds.sources_are_exact(other, policy, viewer)
+  entries.blind_ignores_letters(
+    visible(one, policy, viewer),
+    visible(other, policy, viewer),
+    policy,
+    viewer,
+  )
+}
+
+spec fn arrives_alike(
+  one: [Event],
+  other: [Event],
+  at: Int,
+  policy: Policy,
+  viewer: Viewer,
+) -> Bool {
+  require 0 <= at < one.size, one.size == other.size
+
+  has_one_text =
+    as_received(one, at, policy, viewer).text == as_received(other, at, policy, viewer).text
+  is_withheld(one, at, policy, viewer) == is_withheld(other, at, policy, viewer)
+    and if may_see(one, at, policy, viewer) {
+      has_one_text or is_closed_letter(one[at].kind, viewer.party.role, policy)
+    }
+}
