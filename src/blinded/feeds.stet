@@ -113,6 +113,13 @@ internal spec fn screening_of(history: [Event], at: Int, policy: Policy, viewer:
   }
 
   claim if result is some(i) { not is_due(history[..i], at, policy, viewer) }
+  claim every i, event in history {
+    if 0 <= at < i
+        and screens(event, history[at])
+        and not is_due(history[..i], at, policy, viewer) {
+      result is some(last) and i <= last
+    }
+  }
 
   last = history.size - 1
   if not (0 <= at < last) { return none }

@@ -41,6 +41,58 @@ pub proof fn hidden_events_leave_no_trace(
   }
 }
 
+// A report that's screened in time gives just what it would have if it had never been written, or
+// had been written that way, with no id for a screening to find. Do that to each report in turn,
+// and the screenings settle nothing, so they can be removed like any hidden event.
+pub proof fn screening_rewrites_the_past(
+  history: [Event],
+  at: Int,
+  as_if: [Event],
+  policy: Policy,
+  viewer: Viewer,
+  after: Marker?,
+  size: PageSize,
+) {
+  spec person = viewer.party.person
+
+  require 0 <= at < history.size, Viewer.find(history, person) == viewer
+  require screening_of(history, at, policy, viewer) is some(i) and match history[i].kind {
+    :withholding => as_if == history.without(at)
+    else => as_if
+      == history.with_item_at(at, Event { ..history[at], text: history[i].text, report_id: none })
+  }
+
+  claim answer(history, policy, person, after, size) == answer(as_if, policy, person, after, size)
+
+  if is_withheld(history, at, policy, viewer) {
+    hidden_events_leave_no_trace(history, at, as_if, policy, person, after, size)
+  } else {
+    prove every i in 0..history.size { arrives_alike(history, as_if, i, policy, viewer) } by {
+      if i != at { feeds.screening_is_alike(history, as_if, i, policy, viewer) }
+    }
+
+    twins_get_one_answer(history, as_if, policy, viewer, after, size)
+  }
+}
+
+// A report is screened in one way for all the authors who aren't recused, whenever they were added.
+pub proof fn authors_get_the_same_reports(
+  history: [Event],
+  at: Int,
+  policy: Policy,
+  one: Viewer,
+  other: Viewer,
+) {
+  require 0 <= at < history.size, history[at].kind == :report
+  require one.party.role == :author, other.party.role == :author
+  require not one.is_recused, not other.is_recused
+
+  claim may_see(history, at, policy, one) == may_see(history, at, policy, other)
+  claim as_received(history, at, policy, one) == as_received(history, at, policy, other)
+
+  feeds.authors_are_alike(history, at, policy, one, other)
+}
+
 // A hidden identity leaves no trace: the answer is the same if someone else had played that part.
 pub proof fn hidden_identities_leave_no_trace(
   history: [Event],

@@ -80,11 +80,8 @@ pub proof fn no_report_is_read_early(
   require history[at].kind == :report, history[at].by.person != person
   require every i in at + 1..history.size { history[i].kind is not :decision(_) }
 
-  claim if page(history, policy, person, after, size) returns shown and match shown.role {
-    :editor => false
-    :author => policy.reports_to_authors != :at_once
-    :reviewer => policy.reports_to_other_reviewers != :at_once
-  } {
+  claim if page(history, policy, person, after, size) returns shown
+      and holds_reports(policy, shown.role) {
     answer(purged, policy, person, after, size) == :shown(shown)
   }
 
@@ -110,6 +107,140 @@ pub proof fn letters_tell_an_author_nothing(
   }
 
   if Viewer.find(history, person) is some(viewer) and viewer.party.role == :author {
+    prove every at in 0..history.size { arrives_alike(history, reworded, at, policy, viewer) } by {
+      feeds.screening_is_alike(history, reworded, at, policy, viewer)
+    }
+
+    twins_get_one_answer(history, reworded, policy, viewer, after, size)
+  }
+}
+
+// If an editor screens a held report before any decision follows it, nothing that it said reaches
+// an author or another reviewer, such as a signature or an insult. No later event can undo that.
+pub proof fn a_screened_text_never_gets_out(
+  history: [Event],
+  at: Int,
+  screened_at: Int,
+  text: Text,
+  reworded: [Event],
+  policy: Policy,
+  person: Person,
+  after: Marker?,
+  size: PageSize,
+) {
+  require 0 <= at < screened_at < history.size, screens(history[screened_at], history[at])
+  require every i in at..screened_at { history[i].kind is not :decision(_) }
+  require history[at].by.person != person
+  require reworded == history.with_item_at(at, Event { ..history[at], text })
+
+  claim if page(history, policy, person) returns first and holds_reports(policy, first.role) {
+    answer(history, policy, person, after, size) == answer(reworded, policy, person, after, size)
+  }
+
+  if Viewer.find(history, person) is some(viewer) and holds_reports(policy, viewer.party.role) {
+    prove not feeds.is_due(history[..screened_at], at, policy, viewer)
+    prove screening_of(history, at, policy, viewer) is not none
+    prove every i in 0..history.size { arrives_alike(history, reworded, i, policy, viewer) } by {
+      feeds.screening_is_alike(history, reworded, i, policy, viewer)
+    }
+
+    twins_get_one_answer(history, reworded, policy, viewer, after, size)
+  }
+}
+
+spec fn holds_reports(policy: Policy, role: Role) -> Bool {
+  match role {
+    :editor => false
+    :author => policy.reports_to_authors != :at_once
+    :reviewer => policy.reports_to_other_reviewers != :at_once
+  }
+}
+
+// No editor can take a report from its writer, or put other words in it.
+pub proof fn a_writer_keeps_their_report(
+  history: [Event],
+  at: Int,
+  policy: Policy,
+  person: Person,
+  size: PageSize,
+) {
+  require 0 <= at < history.size, history[at].kind == :report, history[at].by.person == person
+
+  claim if page(history, policy, person, none, size) returns shown
+      and shown.role == :reviewer
+      and not shown.is_recused
+      and not shown.has_more {
+    any entry in shown.entries {
+      entry.kind == :report and entry.by.name == :you and entry.text == history[at].text
+    }
+  }
+
+  if Viewer.find(history, person) is some(viewer)
+      and viewer.party.role == :reviewer
+      and not viewer.is_recused {
+    feeds.sources_are_exact(history, policy, viewer)
+    prove screening_of(history, at, policy, viewer) is none
+    prove sources(history, policy, viewer).find(at) is some(i)
+      and visible(history, policy, viewer)[i] == history[at]
+  }
+}
+
+// Ids that count up can't tell anyone how many reports there have been. Only an editor who isn't
+// recused gets ids or warnings, and for anyone else any ids will do, if the same ones match.
+pub proof fn ids_tell_only_editors_anything(
+  history: [Event],
+  relabeled: [Event],
+  policy: Policy,
+  person: Person,
+  after: Marker?,
+  size: PageSize,
+) {
+  require are_twins(history, relabeled)
+  require every at, event in history { event.text == relabeled[at].text }
+  require every at in 0..history.size {
+    every i in at + 1..history.size {
+      screens(history[i], history[at]) == screens(relabeled[i], relabeled[at])
+    }
+  }
+
+  claim if page(history, policy, person) returns first
+      and (first.role != :editor or first.is_recused) {
+    answer(history, policy, person, after, size) == answer(relabeled, policy, person, after, size)
+  }
+
+  claim if page(history, policy, person, after, size) returns shown
+      and (shown.role != :editor or shown.is_recused) {
+    every entry in shown.entries { entry.report_id is none and entry.warning is none }
+  }
+
+  if Viewer.find(history, person) is some(viewer)
+      and (viewer.party.role != :editor or viewer.is_recused) {
+    prove every at in 0..history.size { arrives_alike(history, relabeled, at, policy, viewer) } by {
+      feeds.screening_is_alike(history, relabeled, at, policy, viewer)
+    }
+
+    twins_get_one_answer(history, relabeled, policy, viewer, after, size)
+  }
+}
+
+// Unless the policy allows it, a reviewer's answer is the same whatever the decisions say. So no
+// greeting can tell them who an author is.
+pub proof fn decision_letters_tell_a_reviewer_nothing(
+  history: [Event],
+  reworded: [Event],
+  policy: Policy,
+  person: Person,
+  after: Marker?,
+  size: PageSize,
+) {
+  require not policy.reviewers_read_decision_letters, are_twins(history, reworded)
+  require every at, event in history { event.kind is :decision(_) or event == reworded[at] }
+
+  claim if page(history, policy, person) returns first and first.role == :reviewer {
+    answer(history, policy, person, after, size) == answer(reworded, policy, person, after, size)
+  }
+
+  if Viewer.find(history, person) is some(viewer) and viewer.party.role == :reviewer {
     prove every at in 0..history.size { arrives_alike(history, reworded, at, policy, viewer) } by {
       feeds.screening_is_alike(history, reworded, at, policy, viewer)
     }

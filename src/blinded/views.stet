@@ -12,6 +12,7 @@ import ./markers { Marker }
 import ./policies { Policy }
 import ./proofs/letters { are_twins, differ_only_in_letters, is_closed_letter }
 import ./proofs/swaps { Swap }
+import ./screenings { screens }
 import ./viewers { Viewer }
 
 pub type PageSize = Int where it >= 1

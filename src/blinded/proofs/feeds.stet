@@ -164,3 +164,32 @@ internal proof fn editor_gets_all(history: [Event], policy: Policy, viewer: View
     visible_takes_a_step(history, policy, viewer)
   }
 }
+
+proof fn always_engaged(history: [Event], viewer: Party) {
+  require viewer.role == :author
+
+  claim is_engaged(history, viewer)
+
+  if history.size > 0 { always_engaged(history[..history.size - 1], viewer) }
+}
+
+internal proof fn authors_are_alike(
+  history: [Event],
+  at: Int,
+  policy: Policy,
+  one: Viewer,
+  other: Viewer,
+) {
+  require 0 <= at < history.size, history[at].kind == :report
+  require one.party.role == :author, other.party.role == :author
+  require not one.is_recused, not other.is_recused
+
+  claim is_due(history, at, policy, one) == is_due(history, at, policy, other)
+  claim screening_of(history, at, policy, one) == screening_of(history, at, policy, other)
+
+  always_engaged(history, one.party)
+  always_engaged(history, other.party)
+  if at < history.size - 1 {
+    authors_are_alike(history[..history.size - 1], at, policy, one, other)
+  }
+}
