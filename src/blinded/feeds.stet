@@ -16,6 +16,7 @@ internal fn visible_events(history: [Event], policy: Policy, viewer: Viewer) -> 
 
   var feed = Feed { is_engaged: viewer.party.role != :reviewer }
   for at in 0..history.size {
+    // The feed has what the viewer would get if the history ended here.
     invariant feed.matches(history[..at], policy, viewer)
 
     feed.add(history, at, policy, viewer)
@@ -63,9 +64,7 @@ fn Feed.catch_up(edit self, history: [Event]) {
 
   claim @shown == (old @shown) + all_screened(history, old @waiting) and @waiting.size == 0
 
-  for i, at in @waiting {
-    invariant @shown == (old @shown) + all_screened(history, @waiting[..i])
-
+  for at in @waiting {
     if @screenings.apply(history, at) is some(event) { @shown.push(event) }
   }
 

@@ -138,7 +138,6 @@ pub proof fn a_screened_text_never_gets_out(
   }
 
   if Viewer.find(history, person) is some(viewer) and holds_reports(policy, viewer.party.role) {
-    prove not feeds.is_due(history[..screened_at], at, policy, viewer)
     prove screening_of(history, at, policy, viewer) is not none
     prove every i in 0..history.size { arrives_alike(history, reworded, i, policy, viewer) } by {
       feeds.screening_is_alike(history, reworded, i, policy, viewer)

@@ -57,13 +57,7 @@ proof fn last_screening_counts(history: [Event], at: Int, policy: Policy, viewer
 
   claim screening_of(history, at, policy, viewer) == last_screening(history, at)
 
-  if at < earlier.size {
-    if at < earlier.size - 1 and is_due(earlier[..earlier.size - 1], at, policy, viewer) {
-      due_is_final(earlier, earlier.size - 1, at, policy, viewer)
-    }
-
-    last_screening_counts(earlier, at, policy, viewer)
-  }
+  if at < earlier.size { last_screening_counts(earlier, at, policy, viewer) }
 }
 
 proof fn delivered_is_final(
@@ -126,7 +120,6 @@ proof fn visible_takes_a_step(history: [Event], policy: Policy, viewer: Viewer) 
   only_shown_are_due(history[..at], policy, viewer)
   delivered_is_final(history, at, before.shown, policy, viewer)
   spec done = if is_direct { before.shown + [at] } else { before.shown }
-  prove places_after(history, policy, viewer.party).shown == done + joining
   prove delivered(history, done, policy, viewer) == visible(history[..at], policy, viewer) + own
   delivered_is_screened(history, done, joining, policy, viewer)
 }
@@ -165,14 +158,6 @@ internal proof fn editor_gets_all(history: [Event], policy: Policy, viewer: View
   }
 }
 
-proof fn always_engaged(history: [Event], viewer: Party) {
-  require viewer.role == :author
-
-  claim is_engaged(history, viewer)
-
-  if history.size > 0 { always_engaged(history[..history.size - 1], viewer) }
-}
-
 internal proof fn authors_are_alike(
   history: [Event],
   at: Int,
@@ -187,8 +172,6 @@ internal proof fn authors_are_alike(
   claim is_due(history, at, policy, one) == is_due(history, at, policy, other)
   claim screening_of(history, at, policy, one) == screening_of(history, at, policy, other)
 
-  always_engaged(history, one.party)
-  always_engaged(history, other.party)
   if at < history.size - 1 {
     authors_are_alike(history[..history.size - 1], at, policy, one, other)
   }

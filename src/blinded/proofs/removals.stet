@@ -16,7 +16,6 @@ internal proof fn hidden_event_is_ignored(
   if viewer.is_recused {
     kept_ignores(history, at, viewer.party)
   } else {
-    prove is_idle(history, at, policy, viewer.party)
     places_ignore(history, at, policy, viewer.party)
     only_shown_are_due(history, policy, viewer)
     delivered_ignores(
@@ -115,9 +114,7 @@ proof fn screening_ignores(history: [Event], gap: Int, at: Int, policy: Policy, 
     == screening_of(history, at, policy, viewer).map(i => moved(i, gap))
 
   earlier = history[..history.size - 1]
-  if gap == earlier.size {
-    prove history.without(gap) == earlier
-  } else if at < earlier.size {
+  if gap < earlier.size and at < earlier.size {
     prove history.without(gap)[..earlier.size - 1] == earlier.without(gap)
     due_ignores(earlier, gap, at, policy, viewer)
     if screening_of(history, at, policy, viewer) != earlier.size {

@@ -168,9 +168,7 @@ proof fn only_shown_are_due(history: [Event], policy: Policy, viewer: Viewer) {
     is_in_one_place(history, at, policy, viewer)
   }
 
-  claim every at in places.waiting { not is_due(history, at, policy, viewer) } by {
-    is_in_one_place(history, at, policy, viewer)
-  }
+  claim every at in places.waiting { not is_due(history, at, policy, viewer) }
 
   claim every at in places.sealed { not is_due(history, at, policy, viewer) } by {
     is_in_one_place(history, at, policy, viewer)

@@ -109,7 +109,6 @@ internal proof fn visible_follows_swap(
   spec swapped = swap.events(history)
   claim visible(swapped, policy, viewer) == swap.events(visible(history, policy, viewer))
 
-  prove run_alike(history, swapped, viewer.party)
   prove every at in 0..history.size {
     screening_of(history, at, policy, viewer) == screening_of(swapped, at, policy, viewer)
   } by {
