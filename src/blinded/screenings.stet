@@ -4,7 +4,7 @@ import ./events { Event, Person, ReportId, is_screening }
 
 internal data ReportKey { reviewer: Person, id: ReportId }
 
-// A screening has the key of the reports that it's about. No other kind of event has one.
+// A screening has the same key as the reports that it's about. An event with no id has none.
 internal fn report_key(event: Event) -> ReportKey? {
   id = try event.report_id
   ReportKey { reviewer: if event.to is some(to) { to.person } else { event.by.person }, id }
