@@ -1,12 +1,15 @@
 # Notes
 
 ## Open questions
-None.
+- Should a page say that its status may be out of date? Rules 1 and 4 let it follow only the events
+  that I may see. So a reviewer who declined, or from whom decisions are hidden, still reads "Under
+  review" after a rejection, and a recused editor reads their own last verdict for good. For now the
+  page adds nothing, though a caution that went by the role, the policy and my own events is safe.
 
 ## Rules that must always hold
 1. What I may not see leaves no trace in what I get: not in event numbers, totals, stand-in names,
-   page markers or refusals. The one exception is a redaction or withholding that settles what I get
-   of a report, and it leaves only the trace that rule 8 gives it.
+   page markers, refusals, the status or the last activity. The one exception is a redaction or
+   withholding that settles what I get of a report, and it leaves only the trace that rule 8 gives it.
 2. Authors and reviewers never learn each other's names. But someone who is first named as an
    editor, even by one comment, keeps an editor's view if they go on to review, since they've had
    the names already. README.md gives the other limits, under "Where the proofs stop".
@@ -28,6 +31,10 @@ None.
 11. Nothing that an author or a reviewer gets depends on which ids the journal chose, so long as the
     same ones match. Only an editor who isn't recused gets ids and warnings.
 12. Unless the policy allows it, nothing that a reviewer gets depends on a decision's text.
+13. For one history and policy, all my pages have the same status and last activity, whatever their
+    size or marker, even a page with no entries.
+14. My status follows the submissions, revisions and decisions that I may see, in the order in which
+    they were recorded. My last activity is the greatest date of any event that I may see.
 
 ## Other rules
 - Events aren't checked against each other, so a report with no invitation, or dates out of order,
