@@ -8,6 +8,7 @@ import ./blinded/warnings { Warning }
 pub fn page_text(page: Page) -> Text {
   recused = if page.is_recused { " (recused)" } else { "" }
   var text = "{title(page.role)}'s view{recused}, {page.total.with_noun("event", "events")}\n"
+  text.add("Last activity {page.last_activity}\n")
   for entry in page.entries {
     text.add("{entry.number}. {entry.date} {mention_text(entry.by)} {action_text(entry)}")
     if entry.report_id is some(id) { text.add(" [{printf.replace_control_chars(id)}]") }

@@ -27,6 +27,7 @@ test "an author's first reviewer is Reviewer 1, though two were invited before" 
   with_tool(() => {
     expect run_command("crows Ann --size 3") == printed("""
       Author's view, 6 events
+      Last activity 2027-03-15
       1. 2027-01-04 You submitted the paper
          | Tool use in urban crows
       2. 2027-01-04 You added Abe (author)
@@ -37,6 +38,7 @@ test "an author's first reviewer is Reviewer 1, though two were invited before" 
       """)
     expect run_command("crows Ann --after after-3") == printed("""
       Author's view, 6 events
+      Last activity 2027-03-15
       4. 2027-01-27 Reviewer 2 reported
          | Careful work.
       5. 2027-02-01 Eve (editor) decided: revise
@@ -51,6 +53,7 @@ test "a reviewer's view and a recused editor's" with scenarios {
   with_tool(() => {
     expect run_command("crows Ruth") == printed("""
       Reviewer's view, 3 events
+      Last activity 2027-01-07
       1. 2027-01-04 Author 1 submitted the paper
          | Tool use in urban crows
       2. 2027-01-06 Ed (editor) invited You
@@ -59,6 +62,7 @@ test "a reviewer's view and a recused editor's" with scenarios {
       """)
     expect run_command("crows Ed --after recused-3") == printed("""
       Editor's view (recused), 5 events
+      Last activity 2027-01-22
       4. 2027-01-08 You invited Reviewer 3
       5. 2027-01-22 You recused
          | I've joined Ann's department.
@@ -70,6 +74,7 @@ test "an editor's view names everyone" with scenarios {
   with_tool(() => {
     expect run_command("crows Eve --after after-2 --size 5") == printed("""
       Editor's view, 15 events
+      Last activity 2027-03-15
       3. 2027-01-05 You assigned Ed (editor)
       4. 2027-01-06 Ed (editor) invited Ruth (reviewer)
       5. 2027-01-06 Ed (editor) invited Ravi (reviewer)
@@ -84,7 +89,8 @@ test "an editor's view names everyone" with scenarios {
 test "a page as JSON" with scenarios {
   with_tool(() => {
     expect run_command("crows Ravi --size 1 --json") == printed(
-      `{"role":"reviewer","is_recused":false,"entries":[{"number":1,"date":"2027-01-04",`
+      `{"role":"reviewer","is_recused":false,`
+        + `"last_activity":"2027-03-15","entries":[{"number":1,"date":"2027-01-04",`
         + `"kind":"submission","by":{"role":"author","name":{"stand_in":1}},`
         + `"text":"Tool use in urban crows"}],"total":7,"has_more":true,"next":"after-1"}`
     )
@@ -95,7 +101,8 @@ test "an entry's JSON has an id and a warning only where there is one" with scen
   with_tool(() => {
     write_history("late", dated(reported + [decide, redact]))
     expect run_command("late Eve --after after-7 --json") == printed(
-      `{"role":"editor","is_recused":false,"entries":[{"number":8,"date":"2027-01-08",`
+      `{"role":"editor","is_recused":false,`
+        + `"last_activity":"2027-01-09","entries":[{"number":8,"date":"2027-01-08",`
         + `"kind":{"decision":"revise"},"by":{"role":"editor","name":"you"},"text":"Dear Ann"},`
         + `{"number":9,"date":"2027-01-09","kind":"redaction","by":{"role":"editor","name":"you"},`
         + `"to":{"role":"reviewer","name":{"real":"Ravi"}},"text":"Sound","report_id":"r1",`
@@ -110,6 +117,7 @@ test "an author follows the search for reviewers, and reads none of their names"
     write_history("signed", signed_round, policy)
     expect run_command("signed Ann") == printed("""
       Author's view, 7 events
+      Last activity 2027-01-04
       1. 2027-01-04 You submitted the paper
          | Crows
       2. 2027-01-04 Eve (editor) invited Reviewer 1
@@ -142,6 +150,7 @@ const mistaken_invitation: List<Event> = [
 
 const decided_view = """
   Author's view, 3 events
+  Last activity 2027-01-04
   1. 2027-01-04 You submitted the paper
      | Crows
   2. 2027-01-04 Reviewer 1 reported
@@ -159,6 +168,7 @@ test "an author who recuses as an editor gets her decision, and editors see it a
     expect run_command("aside Ann") == printed(decided_view)
     expect run_command("aside Eve --after after-2 --size 1") == printed("""
       Editor's view, 9 events
+      Last activity 2027-01-04
       3. 2027-01-04 Ann (editor) recused
       More with --after after-3
       """)
@@ -171,6 +181,7 @@ test "an author who recuses as a reviewer gets her decision, and her markers wor
     expect run_command("aside Ann") == printed(decided_view)
     expect run_command("aside Ann --after after-1") == printed("""
       Author's view, 3 events
+      Last activity 2027-01-04
       2. 2027-01-04 Reviewer 1 reported
          | Sound
       3. 2027-01-04 Eve (editor) decided: revise
@@ -186,6 +197,7 @@ test "an author sees her invitation as a stranger's, and not her recusal from it
     write_history("aside", signed_round_with(1, mistaken_invitation), policy)
     expect run_command("aside Ann") == printed("""
       Author's view, 8 events
+      Last activity 2027-01-04
       1. 2027-01-04 You submitted the paper
          | Crows
       2. 2027-01-04 Eve (editor) invited Reviewer 1
@@ -206,6 +218,7 @@ test "only her recusal as an author closes an author's view" with scenarios {
     write_history("closed", signed_round_with(1, mistaken_invitation + [did(ann, :recusal)]))
     expect run_command("closed Ann") == printed("""
       Author's view (recused), 2 events
+      Last activity 2027-01-04
       1. 2027-01-04 You submitted the paper
          | Crows
       2. 2027-01-04 You recused
@@ -220,6 +233,7 @@ test "an editor who joins the authors and then steps aside stays recused" with s
     write_history("closed", signed_round_with(1, events))
     expect run_command("closed Ed") == printed("""
       Editor's view (recused), 2 events
+      Last activity 2027-01-04
       1. 2027-01-04 Editor 1 assigned You
       2. 2027-01-04 Author 1 added You
       """)
@@ -231,6 +245,7 @@ test "a reviewer who recuses as an editor is recused" with scenarios {
     write_history("closed", signed_round_with(5, [did(editor("Ravi"), :recusal)]))
     expect run_command("closed Ravi") == printed("""
       Reviewer's view (recused), 3 events
+      Last activity 2027-01-04
       1. 2027-01-04 Editor 1 invited You
          | Dear Ravi
       2. 2027-01-04 You agreed to review
@@ -292,6 +307,7 @@ test "a name or a text can't forge an entry or control the terminal" with scenar
     write_file("odd", `{"events":[` + event + "," + recorded + "]}")
     expect run_command("odd Eve") == printed("""
       Editor's view, 2 events
+      Last activity 2027-01-05
       1. 2027-01-04 A�3. c (author) submitted the paper
          | a�[2J
          | 2. b

@@ -43,6 +43,7 @@ test "authors and editors get the decision letter under any policy" {
 test "a report's writer keeps it as written, and sees it redacted" {
   expect printed([redact, decide], "Ravi") == """
     Reviewer's view, 7 events
+    Last activity 2027-01-09
     1. 2027-01-01 Author 1 submitted the paper
        | Crows
     2. 2027-01-02 Eve (editor) invited You
@@ -75,6 +76,7 @@ test "a reviewer who has recused isn't told of a withholding" {
 test "an editor who has recused keeps their own redaction" {
   expect printed([redact, did(eve, :recusal)], "Eve") == """
     Editor's view (recused), 4 events
+    Last activity 2027-01-09
     1. 2027-01-02 You invited Reviewer 1
     2. 2027-01-04 You invited Reviewer 2
     3. 2027-01-08 You redacted a report by Reviewer 1
@@ -94,6 +96,7 @@ fn reports(later: [Event], person: Text, policy: Policy = Policy {}) -> List<Tex
 test "authors and other reviewers get a redacted report in its place, with its own date" {
   expect printed([redact, decide], "Ann") == """
     Author's view, 4 events
+    Last activity 2027-01-09
     1. 2027-01-01 You submitted the paper
        | Crows
     2. 2027-01-06 Reviewer 1 reported
@@ -105,6 +108,7 @@ test "authors and other reviewers get a redacted report in its place, with its o
     """
   expect printed([redact, decide], "Rosa") == """
     Reviewer's view, 6 events
+    Last activity 2027-01-09
     1. 2027-01-01 Author 1 submitted the paper
        | Crows
     2. 2027-01-04 Eve (editor) invited You
@@ -124,6 +128,7 @@ test "an empty redaction leaves a report with no text" {
 test "a withheld report takes no number, stand-in or marker" {
   expect printed([withhold, decide], "Ann") == """
     Author's view, 3 events
+    Last activity 2027-01-09
     1. 2027-01-01 You submitted the paper
        | Crows
     2. 2027-01-07 Reviewer 1 reported
@@ -156,6 +161,7 @@ test "a late redaction counts only for a reviewer who has yet to catch up" {
   expect reports(later, "Rosa") == ["Too small", "Sound. Ravi"]
   expect printed(later, "Ruth") == """
     Reviewer's view, 6 events
+    Last activity 2027-01-11
     1. 2027-01-01 Author 1 submitted the paper
        | Crows
     2. 2027-01-10 Eve (editor) invited You

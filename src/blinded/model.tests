@@ -259,11 +259,13 @@ test "the pages add up to the model's view" (world: World, policy: Policy, size:
       continue
     }
 
+    last_activity = sight.positions.map(at => history[at].date).sorted().last()
     var entries = List<Entry>(), marker: Marker? = none
     loop {
       next = page(history, policy, person, marker, size)
       expect next.total == sight.positions.size
       expect next.role == sight.me.role and next.is_recused == sight.is_recused
+      expect next.last_activity == last_activity
       entries.extend(next.entries)
       if not next.has_more { break }
       expect next.entries.size == size

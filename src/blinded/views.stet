@@ -2,6 +2,7 @@
 part guarantees, harms, proofs/views
 
 import json { Json }
+import time
 import ./entries { Entry, Mention, blind }
 import ./events { Event, Kind, Party, Person, Role }
 import ./feeds {
@@ -20,6 +21,8 @@ pub type PageSize = Int where it >= 1
 pub data Page {
   role: Role,
   is_recused: Bool,
+  // The greatest date of the viewer's entries, on all pages. A hidden event doesn't move it.
+  last_activity: time.Date,
   entries: List<Entry>,
   // How many entries the viewer has, on all pages.
   total: Int,
@@ -103,9 +106,15 @@ fn cut_page(view: [Entry], viewer: Viewer, after: Marker?, size: PageSize) -> Pa
   Page {
     role: viewer.party.role,
     is_recused,
+    last_activity: latest_date(view),
     entries: copy view[start..end],
     total: view.size,
     has_more: end < view.size,
     next: Marker { entries_read: end, is_recused },
   }
+}
+
+fn latest_date(view: [Entry]) -> time.Date {
+  latest = view.max_by(entry => entry.date) else panic("a participant sees an event of their own")
+  latest.date
 }
