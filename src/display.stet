@@ -2,13 +2,18 @@
 import printf
 import ./blinded/entries { Entry, Mention }
 import ./blinded/events { Role }
+import ./blinded/statuses { Status }
 import ./blinded/views { Page }
 import ./blinded/warnings { Warning }
 
 pub fn page_text(page: Page) -> Text {
   recused = if page.is_recused { " (recused)" } else { "" }
   var text = "{title(page.role)}'s view{recused}, {page.total.with_noun("event", "events")}\n"
-  text.add("Last activity {page.last_activity}\n")
+  text.add(match page.status {
+    some(status) => "{status_text(status)}, last activity {page.last_activity}\n"
+    none => "Last activity {page.last_activity}\n"
+  })
+
   for entry in page.entries {
     text.add("{entry.number}. {entry.date} {mention_text(entry.by)} {action_text(entry)}")
     if entry.report_id is some(id) { text.add(" [{printf.replace_control_chars(id)}]") }
@@ -48,6 +53,13 @@ fn mention_text(mention: Mention) -> Text {
     :real(person) => "{printf.replace_control_chars(person)} ({mention.role.name})"
     :stand_in(number) => "{title(mention.role)} {number}"
   }
+}
+
+table status_text(status: Status) -> Str {
+  :under_review      => "Under review"
+  :awaiting_revision => "Awaiting revision"
+  :accepted          => "Accepted"
+  :rejected          => "Rejected"
 }
 
 table warning_text(warning: Warning) -> Str {

@@ -27,7 +27,7 @@ test "an author's first reviewer is Reviewer 1, though two were invited before" 
   with_tool(() => {
     expect run_command("crows Ann --size 3") == printed("""
       Author's view, 6 events
-      Last activity 2027-03-15
+      Under review, last activity 2027-03-15
       1. 2027-01-04 You submitted the paper
          | Tool use in urban crows
       2. 2027-01-04 You added Abe (author)
@@ -38,7 +38,7 @@ test "an author's first reviewer is Reviewer 1, though two were invited before" 
       """)
     expect run_command("crows Ann --after after-3") == printed("""
       Author's view, 6 events
-      Last activity 2027-03-15
+      Under review, last activity 2027-03-15
       4. 2027-01-27 Reviewer 2 reported
          | Careful work.
       5. 2027-02-01 Eve (editor) decided: revise
@@ -53,7 +53,7 @@ test "a reviewer's view and a recused editor's" with scenarios {
   with_tool(() => {
     expect run_command("crows Ruth") == printed("""
       Reviewer's view, 3 events
-      Last activity 2027-01-07
+      Under review, last activity 2027-01-07
       1. 2027-01-04 Author 1 submitted the paper
          | Tool use in urban crows
       2. 2027-01-06 Ed (editor) invited You
@@ -74,7 +74,7 @@ test "an editor's view names everyone" with scenarios {
   with_tool(() => {
     expect run_command("crows Eve --after after-2 --size 5") == printed("""
       Editor's view, 15 events
-      Last activity 2027-03-15
+      Under review, last activity 2027-03-15
       3. 2027-01-05 You assigned Ed (editor)
       4. 2027-01-06 Ed (editor) invited Ruth (reviewer)
       5. 2027-01-06 Ed (editor) invited Ravi (reviewer)
@@ -89,10 +89,39 @@ test "an editor's view names everyone" with scenarios {
 test "a page as JSON" with scenarios {
   with_tool(() => {
     expect run_command("crows Ravi --size 1 --json") == printed(
-      `{"role":"reviewer","is_recused":false,`
+      `{"role":"reviewer","is_recused":false,"status":"under_review",`
         + `"last_activity":"2027-03-15","entries":[{"number":1,"date":"2027-01-04",`
         + `"kind":"submission","by":{"role":"author","name":{"stand_in":1}},`
         + `"text":"Tool use in urban crows"}],"total":7,"has_more":true,"next":"after-1"}`
+    )
+  })
+}
+
+test "a page says where the paper stands, in print and in JSON" with scenarios {
+  with_tool(() => {
+    write_history("new", dated([did(ann, :submission, "Crows")]))
+    expect run_command("new Ann") == printed("""
+      Author's view, 1 event
+      Under review, last activity 2027-01-01
+      1. 2027-01-01 You submitted the paper
+         | Crows
+      """)
+    expect run_command("new Ann --json").stdout
+      .contains(`"status":"under_review","last_activity":"2027-01-01"`)
+  })
+}
+
+test "a page with no status has only its last activity" with scenarios {
+  with_tool(() => {
+    write_history("early", dated([sent(eve, :assignment, ed)]))
+    expect run_command("early Ed") == printed("""
+      Editor's view, 1 event
+      Last activity 2027-01-01
+      1. 2027-01-01 Eve (editor) assigned You
+      """)
+    expect run_command("early Ed --after after-1 --json") == printed(
+      `{"role":"editor","is_recused":false,"last_activity":"2027-01-01","entries":[],"total":1,`
+        + `"has_more":false,"next":"after-1"}`
     )
   })
 }
@@ -101,7 +130,7 @@ test "an entry's JSON has an id and a warning only where there is one" with scen
   with_tool(() => {
     write_history("late", dated(reported + [decide, redact]))
     expect run_command("late Eve --after after-7 --json") == printed(
-      `{"role":"editor","is_recused":false,`
+      `{"role":"editor","is_recused":false,"status":"awaiting_revision",`
         + `"last_activity":"2027-01-09","entries":[{"number":8,"date":"2027-01-08",`
         + `"kind":{"decision":"revise"},"by":{"role":"editor","name":"you"},"text":"Dear Ann"},`
         + `{"number":9,"date":"2027-01-09","kind":"redaction","by":{"role":"editor","name":"you"},`
@@ -117,7 +146,7 @@ test "an author follows the search for reviewers, and reads none of their names"
     write_history("signed", signed_round, policy)
     expect run_command("signed Ann") == printed("""
       Author's view, 7 events
-      Last activity 2027-01-04
+      Awaiting revision, last activity 2027-01-04
       1. 2027-01-04 You submitted the paper
          | Crows
       2. 2027-01-04 Eve (editor) invited Reviewer 1
@@ -150,7 +179,7 @@ const mistaken_invitation: List<Event> = [
 
 const decided_view = """
   Author's view, 3 events
-  Last activity 2027-01-04
+  Awaiting revision, last activity 2027-01-04
   1. 2027-01-04 You submitted the paper
      | Crows
   2. 2027-01-04 Reviewer 1 reported
@@ -168,7 +197,7 @@ test "an author who recuses as an editor gets her decision, and editors see it a
     expect run_command("aside Ann") == printed(decided_view)
     expect run_command("aside Eve --after after-2 --size 1") == printed("""
       Editor's view, 9 events
-      Last activity 2027-01-04
+      Awaiting revision, last activity 2027-01-04
       3. 2027-01-04 Ann (editor) recused
       More with --after after-3
       """)
@@ -181,7 +210,7 @@ test "an author who recuses as a reviewer gets her decision, and her markers wor
     expect run_command("aside Ann") == printed(decided_view)
     expect run_command("aside Ann --after after-1") == printed("""
       Author's view, 3 events
-      Last activity 2027-01-04
+      Awaiting revision, last activity 2027-01-04
       2. 2027-01-04 Reviewer 1 reported
          | Sound
       3. 2027-01-04 Eve (editor) decided: revise
@@ -197,7 +226,7 @@ test "an author sees her invitation as a stranger's, and not her recusal from it
     write_history("aside", signed_round_with(1, mistaken_invitation), policy)
     expect run_command("aside Ann") == printed("""
       Author's view, 8 events
-      Last activity 2027-01-04
+      Awaiting revision, last activity 2027-01-04
       1. 2027-01-04 You submitted the paper
          | Crows
       2. 2027-01-04 Eve (editor) invited Reviewer 1
@@ -218,7 +247,7 @@ test "only her recusal as an author closes an author's view" with scenarios {
     write_history("closed", signed_round_with(1, mistaken_invitation + [did(ann, :recusal)]))
     expect run_command("closed Ann") == printed("""
       Author's view (recused), 2 events
-      Last activity 2027-01-04
+      Under review, last activity 2027-01-04
       1. 2027-01-04 You submitted the paper
          | Crows
       2. 2027-01-04 You recused
@@ -307,7 +336,7 @@ test "a name or a text can't forge an entry or control the terminal" with scenar
     write_file("odd", `{"events":[` + event + "," + recorded + "]}")
     expect run_command("odd Eve") == printed("""
       Editor's view, 2 events
-      Last activity 2027-01-05
+      Under review, last activity 2027-01-05
       1. 2027-01-04 A�3. c (author) submitted the paper
          | a�[2J
          | 2. b

@@ -43,7 +43,7 @@ test "authors and editors get the decision letter under any policy" {
 test "a report's writer keeps it as written, and sees it redacted" {
   expect printed([redact, decide], "Ravi") == """
     Reviewer's view, 7 events
-    Last activity 2027-01-09
+    Awaiting revision, last activity 2027-01-09
     1. 2027-01-01 Author 1 submitted the paper
        | Crows
     2. 2027-01-02 Eve (editor) invited You
@@ -96,7 +96,7 @@ fn reports(later: [Event], person: Text, policy: Policy = Policy {}) -> List<Tex
 test "authors and other reviewers get a redacted report in its place, with its own date" {
   expect printed([redact, decide], "Ann") == """
     Author's view, 4 events
-    Last activity 2027-01-09
+    Awaiting revision, last activity 2027-01-09
     1. 2027-01-01 You submitted the paper
        | Crows
     2. 2027-01-06 Reviewer 1 reported
@@ -108,7 +108,7 @@ test "authors and other reviewers get a redacted report in its place, with its o
     """
   expect printed([redact, decide], "Rosa") == """
     Reviewer's view, 6 events
-    Last activity 2027-01-09
+    Awaiting revision, last activity 2027-01-09
     1. 2027-01-01 Author 1 submitted the paper
        | Crows
     2. 2027-01-04 Eve (editor) invited You
@@ -128,7 +128,7 @@ test "an empty redaction leaves a report with no text" {
 test "a withheld report takes no number, stand-in or marker" {
   expect printed([withhold, decide], "Ann") == """
     Author's view, 3 events
-    Last activity 2027-01-09
+    Awaiting revision, last activity 2027-01-09
     1. 2027-01-01 You submitted the paper
        | Crows
     2. 2027-01-07 Reviewer 1 reported
@@ -161,7 +161,7 @@ test "a late redaction counts only for a reviewer who has yet to catch up" {
   expect reports(later, "Rosa") == ["Too small", "Sound. Ravi"]
   expect printed(later, "Ruth") == """
     Reviewer's view, 6 events
-    Last activity 2027-01-11
+    Awaiting revision, last activity 2027-01-11
     1. 2027-01-01 Author 1 submitted the paper
        | Crows
     2. 2027-01-10 Eve (editor) invited You

@@ -4,7 +4,7 @@ import ./blinded/events { Event }
 import ./blinded/markers { Marker }
 import ./blinded/policies { Policy }
 import ./blinded/samples {
-  ann, dated, decide, did, ed, eve, ravi, redact, report, reported, rosa, sent, withhold,
+  ann, author, dated, decide, did, ed, eve, ravi, redact, report, reported, rosa, sent, withhold,
 }
 import ./blinded/views
 import ./display
@@ -40,7 +40,7 @@ test "the last activity is the greatest date, wherever it was recorded" {
 }
 
 test "a short page and an empty one are headed like the whole view" {
-  heading = "Author's view, 3 events\nLast activity 2027-01-05\n"
+  heading = "Author's view, 3 events\nAwaiting revision, last activity 2027-01-05\n"
   first = views.page(dated(sent_back), Policy {}, "Ann", size: 1)
   expect display.page_text(first).starts_with(heading)
 
@@ -73,4 +73,88 @@ test "a redacted report counts with its own date, and not the redaction's" {
 test "nothing is activity for someone who has recused, not even their own later event" {
   history = dated(reviewed + [did(ravi, :recusal), decide, report(ravi, "r2", "More")])
   expect last_activity(history, "Ravi") == "2027-01-05"
+}
+
+// The second line of the person's view, with event N on day N.
+fn standing(events: [Event], person: Text, policy: Policy = Policy {}) -> Text {
+  display.page_text(views.page(dated(events), policy, person)).lines()[1]
+}
+
+const revise = did(ann, :revision)
+const accept = did(eve, :decision(:accept))
+const reject = did(eve, :decision(:reject))
+
+test "a revision puts the paper back under review, unless it has been accepted" {
+  person = everyone()
+  expect standing(sent_back, person) == "Awaiting revision, last activity 2027-01-05"
+  expect standing(sent_back + [revise], person) == "Under review, last activity 2027-01-06"
+  expect standing(sent_back + [revise, accept, revise], person)
+    == "Accepted, last activity 2027-01-08"
+}
+
+test "a revision doesn't undo a rejection, but a decision on appeal does" {
+  person = everyone()
+  expect standing(reviewed + [reject, revise], person) == "Rejected, last activity 2027-01-06"
+  expect standing(reviewed + [reject, revise, decide], person)
+    == "Awaiting revision, last activity 2027-01-07"
+}
+
+test "dates have no bearing on the status" {
+  person = everyone()
+  late_report = redated(dated(sent_back), 3, "2027-02-10")
+  expect views.page(late_report, Policy {}, person).status == :awaiting_revision
+
+  early_revision = redated(dated(sent_back + [revise]), 5, "2026-12-30")
+  expect views.page(early_revision, Policy {}, person).status == :under_review
+}
+
+test "the status follows the recorded order, though a reviewer catches up in another" {
+  history = [did(ann, :submission), reject] + reviewed[..3]
+  expect standing(history, each("Ravi", "Eve")) == "Under review, last activity 2027-01-05"
+
+  shown = views.page(history, Policy {}, "Ravi")
+  expect shown.total == 5 and shown.entries[4].kind == :decision(:reject)
+}
+
+test "an editor who is assigned late gets the status" {
+  expect standing(sent_back + [sent(eve, :assignment, ed)], "Ed")
+    == "Awaiting revision, last activity 2027-01-06"
+}
+
+test "a revision needs no submission to give a status" {
+  expect standing([revise], "Ann") == "Under review, last activity 2027-01-01"
+}
+
+test "a decision that the policy hides doesn't reach a reviewer's status" {
+  hiding = Policy { reviewers_see_decisions: false }
+  expect standing(reviewed + [reject], "Ravi", hiding) == "Under review, last activity 2027-01-04"
+  expect standing(reviewed + [accept, revise], "Ravi", hiding)
+    == "Under review, last activity 2027-01-06"
+}
+
+test "a reviewer's status takes in a decision only once they've accepted" {
+  invited = reviewed + [reject, sent(eve, :invitation, rosa)]
+  expect standing(invited, "Rosa") == "Under review, last activity 2027-01-06"
+  expect standing(invited + [did(rosa, :acceptance)], "Rosa")
+    == "Rejected, last activity 2027-01-07"
+}
+
+test "a reviewer who withdraws keeps their status, until a submission or an acceptance" {
+  withdrawn = sent_back + [did(ravi, :decline), revise, reject]
+  expect standing(withdrawn, "Ravi") == "Awaiting revision, last activity 2027-01-06"
+  expect standing(withdrawn + [did(ann, :submission)], "Ravi")
+    == "Under review, last activity 2027-01-09"
+  expect standing(withdrawn + [did(ravi, :acceptance)], "Ravi")
+    == "Rejected, last activity 2027-01-09"
+}
+
+test "a recused person's status follows just the events that they keep" {
+  later = [revise, did(ed, :decision(:accept))]
+  expect standing(sent_back + [did(ravi, :recusal)] + later, "Ravi") == "Last activity 2027-01-06"
+  expect standing(sent_back + [did(ann, :recusal)] + later, "Ann")
+    == "Under review, last activity 2027-01-06"
+  expect standing(sent_back + [revise, did(eve, :recusal)] + later, "Eve")
+    == "Awaiting revision, last activity 2027-01-07"
+  expect standing(sent_back + [did(author("Eve"), :revision)] + later, "Eve")
+    == "Under review, last activity 2027-01-06"
 }

@@ -7,12 +7,20 @@ import ./events { Event, Party }
 import ./policies { Policy }
 import ./proofs/swaps { Swap }
 import ./screenings { Screenings, last_screening, screened, screens }
+import ./statuses { Status, status_after, status_of }
 import ./viewers { Viewer, kept_after_recusal, kept_events, recuses }
 
-internal fn visible_events(history: [Event], policy: Policy, viewer: Viewer) -> List<Event> {
-  claim result == visible(history, policy, viewer)
+// The status follows these events in the order in which they were recorded, so it can't be worked
+// out from the list. A reviewer who catches up gets an old rejection after the new submission.
+internal data Seen { events: List<Event>, status: Status? }
 
-  if viewer.is_recused { return kept_after_recusal(history, viewer.party) }
+internal fn seen_by(history: [Event], policy: Policy, viewer: Viewer) -> Seen {
+  claim result.events == visible(history, policy, viewer)
+
+  if viewer.is_recused {
+    events = kept_after_recusal(history, viewer.party)
+    return Seen { status: status_of(events), events }
+  }
 
   var feed = Feed { is_engaged: viewer.party.role != :reviewer }
   for at in 0..history.size {
@@ -22,7 +30,7 @@ internal fn visible_events(history: [Event], policy: Policy, viewer: Viewer) -> 
     feed.add(history, at, policy, viewer)
   }
 
-  take feed.shown
+  Seen { events: take feed.shown, status: feed.status }
 }
 
 type Feed {
@@ -33,6 +41,9 @@ type Feed {
   // These are held until a decision, and then wait along with it.
   sealed: List<Int> = [],
   screenings: Screenings = Screenings(),
+  // The status by the shown events, and what it will be once the waiting ones have joined them.
+  status: Status? = none,
+  caught_up_status: Status? = none,
 }
 
 fn Feed.add(edit self, history: [Event], at: Int, policy: Policy, viewer: Viewer) {
@@ -46,7 +57,10 @@ fn Feed.add(edit self, history: [Event], at: Int, policy: Policy, viewer: Viewer
   @screenings.add(history, at)
   match policy.access(viewer.party, event) {
     :denied => return
-    :direct => @shown.push(event)
+    :direct => {
+      @shown.push(event)
+      @status = status_after(@status, event.kind)
+    }
     :after_release => @sealed.push(at)
     :when_engaged => {
       if event.kind is :decision(_) { @waiting.append(replace(edit @sealed, [])) }
@@ -54,6 +68,7 @@ fn Feed.add(edit self, history: [Event], at: Int, policy: Policy, viewer: Viewer
     }
   }
 
+  @caught_up_status = status_after(@caught_up_status, event.kind)
   if event.by == viewer.party and event.kind == :acceptance { @is_engaged = true }
   if event.by == viewer.party and event.kind == :decline { @is_engaged = false }
   if @is_engaged { @catch_up(history[..at + 1]) }
@@ -69,6 +84,7 @@ fn Feed.catch_up(edit self, history: [Event]) {
   }
 
   @waiting.clear()
+  @status = @caught_up_status
 }
 
 // Whether the viewer may see the event at this position. The guarantees are stated in these terms.

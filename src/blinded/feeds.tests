@@ -2,7 +2,7 @@ import ./samples { ann, did, ed, first_round, ravi, reviewer, rosa, ruth, sent, 
 
 fn seen(history: [Event], person: Str, policy: Policy = Policy {}) -> Text {
   viewer = Viewer.find(history, person) else panic("the test's viewer is in its history")
-  texts(visible_events(history, policy, viewer))
+  texts(seen_by(history, policy, viewer).events)
 }
 
 test "an editor sees everything, in order" { expect seen(first_round, "Ed") == texts(first_round) }

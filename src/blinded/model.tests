@@ -6,6 +6,7 @@ import ./events { Event, Kind, Party, ReportId, Role }
 import ./markers { Marker }
 import ./policies { Policy, Timing }
 import ./samples { day }
+import ./statuses { Status }
 import ./views { Page, Refusal, page }
 import ./warnings { Warning }
 
@@ -207,6 +208,23 @@ fn model_entries(history: [Event], policy: Policy, sight: Sight) -> List<Entry> 
   })
 }
 
+// The last submission or decision counts, unless a revision follows it and the paper is still open.
+fn model_status(history: [Event], sight: Sight) -> Status? {
+  var is_revised = false
+  for at in reverse sight.positions.sorted() {
+    match history[at].kind {
+      :revision => is_revised = true
+      :submission => return :under_review
+      :decision(:accept) => return :accepted
+      :decision(:reject) => return :rejected
+      :decision(:revise) => return if is_revised { :under_review } else { :awaiting_revision }
+      else => {}
+    }
+  }
+
+  if is_revised { :under_review } else { none }
+}
+
 type Answer = shown(Page) | refused(Refusal)
 
 fn ask(history: [Event], policy: Policy, person: Text, after: Marker?, size: Int) -> Answer {
@@ -265,7 +283,7 @@ test "the pages add up to the model's view" (world: World, policy: Policy, size:
       next = page(history, policy, person, marker, size)
       expect next.total == sight.positions.size
       expect next.role == sight.me.role and next.is_recused == sight.is_recused
-      expect next.last_activity == last_activity
+      expect next.status == model_status(history, sight) and next.last_activity == last_activity
       entries.extend(next.entries)
       if not next.has_more { break }
       expect next.entries.size == size

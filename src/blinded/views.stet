@@ -6,14 +6,14 @@ import time
 import ./entries { Entry, Mention, blind }
 import ./events { Event, Kind, Party, Person, Role }
 import ./feeds {
-  as_received, is_withheld, may_see, screening_of, settles_a_report, sources, visible,
-  visible_events,
+  as_received, is_withheld, may_see, screening_of, seen_by, settles_a_report, sources, visible,
 }
 import ./markers { Marker }
 import ./policies { Policy }
 import ./proofs/letters { are_twins, differ_only_in_letters, is_closed_letter }
 import ./proofs/swaps { Swap }
 import ./screenings { screens }
+import ./statuses { Status }
 import ./viewers { Viewer }
 
 pub type PageSize = Int where it >= 1
@@ -21,7 +21,8 @@ pub type PageSize = Int where it >= 1
 pub data Page {
   role: Role,
   is_recused: Bool,
-  // The greatest date of the viewer's entries, on all pages. A hidden event doesn't move it.
+  // These two go by the viewer's entries, on all pages, so a hidden event moves neither.
+  status: Status?,
   last_activity: time.Date,
   entries: List<Entry>,
   // How many entries the viewer has, on all pages.
@@ -92,11 +93,12 @@ pub fn page(
   }
 
   viewer = Viewer.find(history, person) else fail :not_a_participant
-  view = blind(visible_events(history, policy, viewer), policy, viewer)
-  cut_page(view, viewer, after, size)
+  seen = seen_by(history, policy, viewer)
+  cut_page(blind(seen.events, policy, viewer), seen.status, viewer, after, size)
 }
 
-fn cut_page(view: [Entry], viewer: Viewer, after: Marker?, size: PageSize) -> Page fails Refusal {
+fn cut_page(view: [Entry], status: Status?, viewer: Viewer, after: Marker?, size: PageSize) -> Page
+    fails Refusal {
   is_recused = viewer.is_recused
   marker = after else Marker { entries_read: 0, is_recused }
   start = marker.entries_read
@@ -106,6 +108,7 @@ fn cut_page(view: [Entry], viewer: Viewer, after: Marker?, size: PageSize) -> Pa
   Page {
     role: viewer.party.role,
     is_recused,
+    status,
     last_activity: latest_date(view),
     entries: copy view[start..end],
     total: view.size,

@@ -1,6 +1,6 @@
 part of feeds
 
-// What `visible_events` returns, in a form that the lemmas can take apart by induction.
+// The events that `seen_by` returns, in a form that the lemmas can take apart by induction.
 internal spec fn visible(history: [Event], policy: Policy, viewer: Viewer) -> [Event] {
   claim result.size <= history.size
 
