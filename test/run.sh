@@ -27,6 +27,7 @@ expect_line() {
 
 "$PROGRAM" long.json Eve > editor
 expect_line editor "Editor's view, 205,001 events"
+expect_line editor "Awaiting revision, last activity 2027-01-04"
 
 "$PROGRAM" long.json Ann > author
 expect_line author "Author's view, 55,001 events"
@@ -40,6 +41,12 @@ if grep -E 'rev[0-9]|Ann' reviewer; then echo "the reviewer's view leaks"; exit 
 # Hidden events make no difference to the author's output.
 grep -vE '"(invitation|acceptance|comment)"' long.json > purged.json
 "$PROGRAM" purged.json Ann | cmp - author
+
+# Not even if they're the latest, though they then move the editor's last activity.
+sed '/"comment"/s/2027-01-04/2027-06-30/' long.json > chatty.json
+"$PROGRAM" chatty.json Ann | cmp - author
+"$PROGRAM" chatty.json Eve --size 1 > first_page
+expect_line first_page "Awaiting revision, last activity 2027-06-30"
 
 # Nor do the texts of invitations and replies, when the policy shows her those events.
 sed '1s/^{/{"policy":{"invitations_to_authors":"at_once"},/' long.json > open.json
