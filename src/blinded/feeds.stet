@@ -1,13 +1,13 @@
 // Picks the events that a viewer may see, in the order in which they became visible. An event that
 // was held back joins the end when it's released, so nothing that was shown before it moves. A
 // report is screened as it joins, so no later redaction or withholding can change it.
-part proofs/feeds, proofs/sources, proofs/twins, proofs/removals
+part proofs/feeds, proofs/sources, proofs/statuses, proofs/twins, proofs/removals
 
 import ./events { Event, Party }
 import ./policies { Policy }
 import ./proofs/swaps { Swap }
 import ./screenings { Screenings, last_screening, screened, screens }
-import ./statuses { Status, status_after, status_of }
+import ./statuses { Status, next_status, status_after, status_by, status_of }
 import ./viewers { Viewer, kept_after_recusal, kept_events, recuses }
 
 // The status follows these events in the order in which they were recorded, so it can't be worked
@@ -16,6 +16,7 @@ internal data Seen { events: List<Event>, status: Status? }
 
 internal fn seen_by(history: [Event], policy: Policy, viewer: Viewer) -> Seen {
   claim result.events == visible(history, policy, viewer)
+  claim result.status == visible_status(history, policy, viewer)
 
   if viewer.is_recused {
     events = kept_after_recusal(history, viewer.party)
@@ -78,6 +79,7 @@ fn Feed.catch_up(edit self, history: [Event]) {
   proved require @screenings.covers(history), every at in @waiting { 0 <= at < history.size }
 
   claim @shown == (old @shown) + all_screened(history, old @waiting) and @waiting.size == 0
+  claim @status == @caught_up_status
 
   for at in @waiting {
     if @screenings.apply(history, at) is some(event) { @shown.push(event) }

@@ -16,7 +16,31 @@ internal table status_after(status: Status?, kind: Kind) -> Status? {
 
 // The events have to be in the order in which they were recorded.
 internal fn status_of(events: [Event]) -> Status? {
+  claim result == status_by(events)
+
   var status: Status? = none
-  for event in events { status = status_after(status, event.kind) }
+  for at, event in events {
+    invariant status == status_by(events[..at])
+
+    status = status_after(status, event.kind)
+  }
+
   status
+}
+
+internal spec fn status_by(events: [Event]) -> Status? {
+  last = events.last() else return none
+  next_status(status_by(events[..events.size - 1]), last.kind)
+}
+
+// README.md's rule for the status. The code mustn't share any of it.
+internal spec fn next_status(status: Status?, kind: Kind) -> Status? {
+  is_closed = status == :accepted or status == :rejected
+  if kind == :submission or (kind == :revision and not is_closed) { return :under_review }
+  :decision(verdict) = kind else return status
+  match verdict {
+    :accept => :accepted
+    :revise => :awaiting_revision
+    :reject => :rejected
+  }
 }

@@ -7,6 +7,7 @@ import ./entries { Entry, Mention, blind }
 import ./events { Event, Kind, Party, Person, Role }
 import ./feeds {
   as_received, is_withheld, may_see, screening_of, seen_by, settles_a_report, sources, visible,
+  visible_status,
 }
 import ./markers { Marker }
 import ./policies { Policy }
@@ -92,7 +93,15 @@ pub fn page(
     }
   }
 
+  claim if succeeds and Viewer.find(history, person) is some(viewer) {
+    events = visible(history, policy, viewer)
+    result.status == visible_status(history, policy, viewer)
+      and (any event in events { event.date == result.last_activity })
+      and every event in events { event.date <= result.last_activity }
+  }
+
   viewer = Viewer.find(history, person) else fail :not_a_participant
+  proof feeds.a_participant_sees_something(history, policy, viewer)
   seen = seen_by(history, policy, viewer)
   cut_page(blind(seen.events, policy, viewer), seen.status, viewer, after, size)
 }

@@ -1,7 +1,7 @@
 // Compares a history with the one that's left when a hidden event is removed from it.
 part of feeds
 
-// Removing an event that the viewer may not see leaves their events as they were.
+// Removing an event that the viewer may not see leaves their events and status as they were.
 internal proof fn hidden_event_is_ignored(
   history: [Event],
   at: Int,
@@ -12,10 +12,13 @@ internal proof fn hidden_event_is_ignored(
   require not settles_a_report(history, at, policy, viewer)
 
   claim visible(history, policy, viewer) == visible(history.without(at), policy, viewer)
+  claim visible_status(history, policy, viewer)
+    == visible_status(history.without(at), policy, viewer)
 
   if viewer.is_recused {
     kept_ignores(history, at, viewer.party)
   } else {
+    status_ignores(history, at, policy, viewer.party)
     places_ignore(history, at, policy, viewer.party)
     only_shown_are_due(history, policy, viewer)
     delivered_ignores(

@@ -97,7 +97,7 @@ proof fn withheld_are_alike(
   }
 }
 
-// Who the other people are has no bearing on which events are shown.
+// Who the other people are has no bearing on which events are shown, or on the status.
 internal proof fn visible_follows_swap(
   history: [Event],
   swap: Swap,
@@ -108,6 +108,7 @@ internal proof fn visible_follows_swap(
 
   spec swapped = swap.events(history)
   claim visible(swapped, policy, viewer) == swap.events(visible(history, policy, viewer))
+  claim visible_status(swapped, policy, viewer) == visible_status(history, policy, viewer)
 
   prove every at in 0..history.size {
     screening_of(history, at, policy, viewer) == screening_of(swapped, at, policy, viewer)
@@ -115,6 +116,7 @@ internal proof fn visible_follows_swap(
     screening_is_alike(history, swapped, at, policy, viewer)
   }
 
+  status_is_alike(history, swapped, policy, viewer)
   sources_are_alike(history, swapped, policy, viewer)
   sources_are_exact(history, policy, viewer)
   sources_are_exact(swapped, policy, viewer)

@@ -19,6 +19,7 @@ proof fn twins_get_one_answer(
   claim answer(one, policy, person, after, size) == answer(other, policy, person, after, size)
 
   prove Viewer.find(one, person) == Viewer.find(other, person)
+  feeds.status_is_alike(one, other, policy, viewer)
   feeds.sources_are_alike(one, other, policy, viewer)
   feeds.sources_are_exact(one, policy, viewer)
   feeds.sources_are_exact(other, policy, viewer)

@@ -1,0 +1,100 @@
+// Follows a viewer's status through the feed.
+part of feeds
+
+// The status that `seen_by` returns, in a form that the lemmas can take apart by induction.
+internal spec fn visible_status(history: [Event], policy: Policy, viewer: Viewer) -> Status? {
+  if viewer.is_recused { return status_by(kept_events(history, viewer.party)) }
+  shown_status(history, policy, viewer.party)
+}
+
+spec fn shown_status(history: [Event], policy: Policy, viewer: Party) -> Status? {
+  last = history.last() else return none
+  if is_engaged(history, viewer) { return caught_up_status(history, policy, viewer) }
+  before = shown_status(history[..history.size - 1], policy, viewer)
+  if policy.access(viewer, last) == :direct { next_status(before, last.kind) } else { before }
+}
+
+spec fn caught_up_status(history: [Event], policy: Policy, viewer: Party) -> Status? {
+  last = history.last() else return none
+  before = caught_up_status(history[..history.size - 1], policy, viewer)
+  if policy.access(viewer, last) == :denied { before } else { next_status(before, last.kind) }
+}
+
+internal proof fn status_is_alike(one: [Event], other: [Event], policy: Policy, viewer: Viewer) {
+  require run_alike(one, other, viewer.party)
+  require every at in 0..one.size {
+    is_withheld(one, at, policy, viewer) == is_withheld(other, at, policy, viewer)
+  }
+
+  claim visible_status(one, policy, viewer) == visible_status(other, policy, viewer)
+
+  if viewer.is_recused {
+    sources_are_alike(one, other, policy, viewer)
+    sources_are_exact(one, policy, viewer)
+    sources_are_exact(other, policy, viewer)
+    status_goes_by_kinds(kept_events(one, viewer.party), kept_events(other, viewer.party))
+  } else {
+    shown_status_is_alike(one, other, policy, viewer.party)
+  }
+}
+
+proof fn status_goes_by_kinds(one: [Event], other: [Event]) {
+  require one.size == other.size, every at, event in one { event.kind == other[at].kind }
+
+  claim status_by(one) == status_by(other)
+
+  if one.size > 0 {
+    status_goes_by_kinds(one[..one.size - 1], other[..one.size - 1])
+  }
+}
+
+proof fn shown_status_is_alike(one: [Event], other: [Event], policy: Policy, viewer: Party) {
+  require run_alike(one, other, viewer)
+
+  claim shown_status(one, policy, viewer) == shown_status(other, policy, viewer)
+  claim caught_up_status(one, policy, viewer) == caught_up_status(other, policy, viewer)
+
+  if one.size > 0 {
+    at = one.size - 1
+    places_are_alike(one, other, policy, viewer)
+    shown_status_is_alike(one[..at], other[..at], policy, viewer)
+    prove policy.access(viewer, one[at]) == policy.access(viewer, other[at])
+  }
+}
+
+// An event that's still waiting counts only toward the status that the viewer would catch up with.
+proof fn status_ignores(history: [Event], gap: Int, policy: Policy, viewer: Party) {
+  require is_idle(history, gap, policy, viewer)
+
+  spec is_waiting = policy.access(viewer, history[gap]) == :when_engaged
+    and history[gap].kind is :revision | :decision(_)
+
+  require not (is_waiting and is_engaged_since(history, gap, viewer))
+
+  spec purged = history.without(gap)
+  claim shown_status(purged, policy, viewer) == shown_status(history, policy, viewer)
+  claim is_waiting
+    or caught_up_status(purged, policy, viewer) == caught_up_status(history, policy, viewer)
+
+  earlier = history[..history.size - 1]
+  places_ignore(history, gap, policy, viewer)
+  if gap < earlier.size {
+    prove purged[..earlier.size - 1] == earlier.without(gap)
+    status_ignores(earlier, gap, policy, viewer)
+  } else {
+    prove purged == earlier
+  }
+}
+
+// The first event that names a person is always theirs to see.
+internal proof fn a_participant_sees_something(history: [Event], policy: Policy, viewer: Viewer) {
+  require Viewer.find(history, viewer.party.person) == viewer
+
+  claim visible(history, policy, viewer).size > 0
+
+  if not viewer.is_recused and history.find_where(e => e.involves(viewer.party)) is some(at) {
+    sources_are_exact(history, policy, viewer)
+    prove screening_of(history, at, policy, viewer) is none
+    prove may_see(history, at, policy, viewer)
+  }
+}
