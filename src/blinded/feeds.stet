@@ -110,6 +110,19 @@ internal spec fn as_received(history: [Event], at: Int, policy: Policy, viewer: 
   }
 }
 
+// The status by those of the events before `end` that the viewer may see, in their recorded order.
+internal spec fn status_seen(
+  history: [Event],
+  end: Int,
+  policy: Policy,
+  viewer: Viewer,
+) -> Status? {
+  if not (0 < end <= history.size) { return none }
+  at = end - 1
+  before = status_seen(history, at, policy, viewer)
+  if may_see(history, at, policy, viewer) { next_status(before, history[at].kind) } else { before }
+}
+
 // Whether this is the screening that counts for a report that's due to the viewer.
 internal spec fn settles_a_report(
   history: [Event],

@@ -326,3 +326,43 @@ pub proof fn pages_join_up(
     feeds.visible_only_grows(later, earlier.size, policy, viewer)
   }
 }
+
+// The status follows the events that the viewer may see, in the order in which they were recorded,
+// and the last activity is the greatest of those events' dates.
+pub proof fn a_page_says_where_the_paper_stands(
+  history: [Event],
+  policy: Policy,
+  person: Person,
+  after: Marker?,
+  size: PageSize,
+) {
+  claim if page(history, policy, person, after, size) returns shown
+      and Viewer.find(history, person) is some(viewer) {
+    shown.status == status_seen(history, history.size, policy, viewer)
+      and (any at, event in history {
+        may_see(history, at, policy, viewer) and event.date == shown.last_activity
+      })
+      and every at, event in history {
+        if may_see(history, at, policy, viewer) { event.date <= shown.last_activity }
+      }
+  }
+
+  if Viewer.find(history, person) is some(viewer) {
+    feeds.status_is_exact(history, policy, viewer)
+    feeds.sources_are_exact(history, policy, viewer)
+  }
+}
+
+// No marker or size changes a page's status or last activity, even if it has no entries.
+pub proof fn pages_agree_on_where_the_paper_stands(
+  history: [Event],
+  policy: Policy,
+  person: Person,
+  afters: (Marker?, Marker?),
+  sizes: (PageSize, PageSize),
+) {
+  claim if page(history, policy, person, afters.0, sizes.0) returns one
+      and page(history, policy, person, afters.1, sizes.1) returns other {
+    one.status == other.status and one.last_activity == other.last_activity
+  }
+}

@@ -440,3 +440,49 @@ spec fn is_conflict(event: Event, person: Person, role: Role) -> Bool {
     :reviewer | :editor => steps_aside or has_part(event, person, :author)
   }
 }
+
+// An author or an editor who isn't recused never gets a stale status: it's that of the whole
+// history.
+pub proof fn authors_and_editors_get_the_true_status(
+  history: [Event],
+  policy: Policy,
+  person: Person,
+  after: Marker?,
+  size: PageSize,
+) {
+  claim if page(history, policy, person, after, size) returns shown
+      and shown.role != :reviewer
+      and not shown.is_recused {
+    shown.status == status_by(history)
+  }
+
+  if Viewer.find(history, person) is some(viewer) and viewer.party.role != :reviewer {
+    feeds.status_is_the_true_one(history, policy, viewer.party)
+  }
+}
+
+// The top of a page betrays no verdict and no date that the viewer's own entries don't have.
+pub proof fn the_heading_tells_no_secret(
+  history: [Event],
+  policy: Policy,
+  person: Person,
+  size: PageSize,
+) {
+  claim if page(history, policy, person, none, size) returns shown and not shown.has_more {
+    shown.entries.any(entry => entry.date == shown.last_activity)
+  }
+
+  claim if page(history, policy, person, none, size) returns shown and not shown.has_more {
+    match shown.status {
+      none | some(:under_review) => true
+      some(:awaiting_revision) => shown.entries.any(entry => entry.kind == :decision(:revise))
+      some(:accepted) => shown.entries.any(entry => entry.kind == :decision(:accept))
+      some(:rejected) => shown.entries.any(entry => entry.kind == :decision(:reject))
+    }
+  }
+
+  if Viewer.find(history, person) is some(viewer) {
+    feeds.status_is_exact(history, policy, viewer)
+    feeds.a_verdict_was_seen(history, history.size, policy, viewer)
+  }
+}

@@ -6,15 +6,15 @@ import time
 import ./entries { Entry, Mention, blind }
 import ./events { Event, Kind, Party, Person, Role }
 import ./feeds {
-  as_received, is_withheld, may_see, screening_of, seen_by, settles_a_report, sources, visible,
-  visible_status,
+  as_received, is_withheld, may_see, screening_of, seen_by, settles_a_report, sources, status_seen,
+  visible, visible_status,
 }
 import ./markers { Marker }
 import ./policies { Policy }
 import ./proofs/letters { are_twins, differ_only_in_letters, is_closed_letter }
 import ./proofs/swaps { Swap }
 import ./screenings { screens }
-import ./statuses { Status }
+import ./statuses { Status, status_by }
 import ./viewers { Viewer }
 
 pub type PageSize = Int where it >= 1

@@ -20,6 +20,91 @@ spec fn caught_up_status(history: [Event], policy: Policy, viewer: Party) -> Sta
   if policy.access(viewer, last) == :denied { before } else { next_status(before, last.kind) }
 }
 
+// The status takes in every event that the viewer may see, and no other.
+internal proof fn status_is_exact(history: [Event], policy: Policy, viewer: Viewer) {
+  claim visible_status(history, policy, viewer)
+    == status_seen(history, history.size, policy, viewer)
+
+  if viewer.is_recused {
+    kept_status_fits(history, history.size, policy, viewer)
+  } else {
+    shown_status_fits(history, history.size, policy, viewer)
+  }
+}
+
+proof fn kept_status_fits(history: [Event], end: Int, policy: Policy, viewer: Viewer) {
+  require 0 <= end <= history.size, viewer.is_recused
+
+  claim status_seen(history, end, policy, viewer)
+    == status_by(kept_events(history[..end], viewer.party))
+
+  if end > 0 {
+    at = end - 1
+    kept_status_fits(history, at, policy, viewer)
+    before = kept_events(history[..at], viewer.party)
+    prove kept_events(history[..end], viewer.party)
+      == if is_due(history, at, policy, viewer) { before + [history[at]] } else { before }
+  }
+}
+
+// Up to the last time that the viewer was engaged they've seen it all, and after it only what's
+// direct.
+proof fn shown_status_fits(history: [Event], end: Int, policy: Policy, viewer: Viewer) {
+  require 0 <= end <= history.size, not viewer.is_recused
+
+  claim status_seen(history, end, policy, viewer)
+    == if is_engaged_since(history, end - 1, viewer.party) {
+      caught_up_status(history[..end], policy, viewer.party)
+    } else {
+      shown_status(history[..end], policy, viewer.party)
+    }
+
+  if end > 0 {
+    shown_status_fits(history, end - 1, policy, viewer)
+    engaged_now_or_later(history, end - 1, viewer.party)
+    if end > 1 { engaged_now_or_later(history, end - 2, viewer.party) }
+  }
+}
+
+proof fn engaged_now_or_later(history: [Event], at: Int, viewer: Party) {
+  require 0 <= at < history.size
+
+  claim is_engaged_since(history, at, viewer)
+    == (is_engaged(history[..at + 1], viewer) or is_engaged_since(history, at + 1, viewer))
+
+  if at < history.size - 1 {
+    engaged_now_or_later(history[..history.size - 1], at, viewer)
+  }
+}
+
+internal proof fn status_is_the_true_one(history: [Event], policy: Policy, viewer: Party) {
+  require viewer.role != :reviewer
+
+  claim is_engaged(history, viewer)
+  claim caught_up_status(history, policy, viewer) == status_by(history)
+
+  if history.size > 0 {
+    status_is_the_true_one(history[..history.size - 1], policy, viewer)
+  }
+}
+
+// Any status but `under_review` comes from a decision that's among the viewer's events.
+internal proof fn a_verdict_was_seen(history: [Event], end: Int, policy: Policy, viewer: Viewer) {
+  spec status = status_seen(history, end, policy, viewer)
+  claim status is none | some(:under_review)
+    or any event in visible(history, policy, viewer) { next_status(none, event.kind) == status }
+
+  if 0 < end <= history.size {
+    at = end - 1
+    a_verdict_was_seen(history, at, policy, viewer)
+    if may_see(history, at, policy, viewer) {
+      sources_are_exact(history, policy, viewer)
+      prove sources(history, policy, viewer).find(at) is some(i)
+        and visible(history, policy, viewer)[i].kind == history[at].kind
+    }
+  }
+}
+
 internal proof fn status_is_alike(one: [Event], other: [Event], policy: Policy, viewer: Viewer) {
   require run_alike(one, other, viewer.party)
   require every at in 0..one.size {
