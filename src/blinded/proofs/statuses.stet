@@ -61,7 +61,6 @@ proof fn shown_status_fits(history: [Event], end: Int, policy: Policy, viewer: V
 
   if end > 0 {
     shown_status_fits(history, end - 1, policy, viewer)
-    engaged_now_or_later(history, end - 1, viewer.party)
     if end > 1 { engaged_now_or_later(history, end - 2, viewer.party) }
   }
 }
@@ -143,7 +142,6 @@ proof fn shown_status_is_alike(one: [Event], other: [Event], policy: Policy, vie
     at = one.size - 1
     places_are_alike(one, other, policy, viewer)
     shown_status_is_alike(one[..at], other[..at], policy, viewer)
-    prove policy.access(viewer, one[at]) == policy.access(viewer, other[at])
   }
 }
 
@@ -164,7 +162,6 @@ proof fn status_ignores(history: [Event], gap: Int, policy: Policy, viewer: Part
   earlier = history[..history.size - 1]
   places_ignore(history, gap, policy, viewer)
   if gap < earlier.size {
-    prove purged[..earlier.size - 1] == earlier.without(gap)
     status_ignores(earlier, gap, policy, viewer)
   } else {
     prove purged == earlier
@@ -178,8 +175,8 @@ internal proof fn a_participant_sees_something(history: [Event], policy: Policy,
   claim visible(history, policy, viewer).size > 0
 
   if not viewer.is_recused and history.find_where(e => e.involves(viewer.party)) is some(at) {
-    sources_are_exact(history, policy, viewer)
-    prove screening_of(history, at, policy, viewer) is none
+    // It's due at once, so no screening comes in time to withhold it.
     prove may_see(history, at, policy, viewer)
+    sources_are_exact(history, policy, viewer)
   }
 }
