@@ -2,8 +2,8 @@
 
 A Stet library that shows each author, reviewer and editor their own view of a journal submission's
 history, a page at a time, and a small command that prints such a view from a file. A view's
-numbers, totals, stand-in names and page markers are made from that view alone, so they give away
-nothing that's hidden.
+numbers, totals, stand-in names, page markers, status and last activity are made from that view's
+events alone, so they give away nothing that's hidden.
 
 ## The command
 
@@ -13,6 +13,7 @@ nothing that's hidden.
 prints this. Ann's "Reviewer 1" was the third person invited.
 
     Author's view, 6 events
+    Under review, last activity 2027-03-15
     1. 2027-01-04 You submitted the paper
        | Tool use in urban crows
     2. 2027-01-04 You added Abe (author)
@@ -103,6 +104,22 @@ An editor or a reviewer is recused by their recusal in any role, or by being nam
 author is recused only by their recusal in the role of author. One that they make as a reviewer or
 an editor counts as someone else's, so only the editors see it.
 
+### Where the paper stands
+Every page has a `status` and a `last_activity`. They go by all the events that the viewer may see,
+on any page, and by no others. So two people may get different ones.
+
+The status follows those events in the order in which they were recorded, whatever their dates, and
+even if a reviewer caught up with them in another order.
+
+| Event | Makes the status |
+|-|-|
+| `submission` | `under_review` |
+| `decision` | `awaiting_revision`, `accepted` or `rejected`, by its verdict |
+| `revision` | `under_review`, unless it's `accepted` or `rejected`, which stays |
+
+With none of these there's no status. JSON then leaves it out, and the command prints only `Last
+activity 2027-01-05`. The last activity is the greatest date of those events, of any kind.
+
 ### Screening a report
 A report may have a `report_id`. A `redaction` or a `withholding` must have one, and applies to every
 earlier report with that id by the reviewer whom it's `to`, even if either person has recused. A
@@ -162,6 +179,9 @@ harms.stet state most of them. A viewer is an author, a reviewer or an editor by
 - Under one policy, a page's marker is accepted later and goes on with no gap or repeat, and new
   events, screening included, don't change a viewer's earlier entries, unless they recuse that
   viewer. A marker reads back from its text.
+- The status and the last activity are just as above, and are the same on all of a viewer's pages,
+  even an empty one. The date is that of one of their entries, and any status but `under_review` is
+  the verdict of one. An author or an editor who isn't recused gets the whole history's status.
 
 ### Where the proofs stop
 - **What's proved of a reviewer's view is about those whose first role is reviewer.** Rule 2 in
@@ -180,6 +200,9 @@ harms.stet state most of them. A viewer is an author, a reviewer or an editor by
   always too late for the authors, and for the reviewers who have accepted. So a change to `at_once`
   shows them, as written, reports that were screened under the old policy. No warning says that it's
   too late for a reviewer.
+- **A reviewer's or a recused person's status may be out of date,** and the page doesn't say so. A
+  reviewer who isn't shown a rejection may still read "Under review". A recused person's status goes
+  by just the events that they keep, so it may be older than one that they had before, or be gone.
 - **The proofs are about the `Page` or the refusal,** and not about how it's printed or how long the
   call takes. Each call reads the whole history, so hidden events do add to its time and memory. A
   redaction costs as much as if each report that it applies to had been written with its text.
