@@ -87,8 +87,8 @@ sees those that are `by` or `to` them in that role. For the rest:
 | `recusal` | the person who steps aside | no | no |
 
 \* Only once they've accepted, when they catch up. After a `decline` they keep what they had, and get
-no more unless they accept again. An `acceptance` needs no invitation, so your software decides
-which to record.
+no more of these unless they accept again. A later `submission` still reaches them. An `acceptance`
+needs no invitation, so your software decides which to record.
 
 The policy's three timings are each `hidden`, `at_once` or `after_decision`, which means with the next
 decision that the viewer sees. By default invitations are hidden, reports come after a decision,
@@ -140,48 +140,63 @@ report)`, and JSON leaves out either where there's none.
 
 ## What's proved
 These hold for every call of `page`, which never panics or hangs. src/blinded/guarantees.stet and
-harms.stet state most of them. A viewer is an author, a reviewer or an editor by their first role.
-- Removing an event that the viewer may not see changes nothing in their page or refusal, unless
-  it's the redaction or withholding that counts for a report whose turn has come. Nor does replacing
-  another person in a role whose names they may not know.
-- Who may see what follows the table above, under every policy, less the reports that were withheld
-  in time. A viewer gets one entry for each event that they may see, even if two events are alike,
-  and no other entries.
-- If a report is redacted or withheld before it reaches a viewer, their page or refusal is just what
-  it would be had the report been written that way, or never written. If it's held for a decision
-  and screened before one, no answer to an author or another reviewer depends on what it first said.
-- A reviewer who isn't recused keeps their own reports as written. Authors who aren't recused all get
-  the same reports, with the same texts.
-- An editor who isn't recused gets each id, and just the warnings above. Nobody else gets either, and
-  their page or refusal is the same whichever ids were chosen, so long as the same ones match.
-- Apart from the events by or to them, an author or a reviewer who isn't recused gets no private
-  comments, recusals, assignments, redactions or withholdings. Such a reviewer gets no `coauthor`
-  events either, no decisions if the policy hides them, and until they accept, only the submission. A
-  report that's held for a decision leaves no trace before one. An editor who isn't recused gets the
-  whole history, in order and as written.
+harms.stet state most of them. An "answer" is the page or the refusal that a viewer gets. A viewer is
+an author, a reviewer or an editor by their first role, and keeps it whatever they're named as later.
+
+**Who sees what,** for a viewer who isn't recused
+- It follows the table above, under every policy, less the reports that were withheld in time. A
+  viewer gets one entry for each event that they may see, even if two are alike, and no others.
+- Authors and reviewers get no comments, recusals, assignments, redactions or withholdings, except
+  those by or to them.
+- Of other people's events, a reviewer gets only submissions until they accept. They never get
+  `coauthor` events, nor decisions if the policy hides them.
+- An editor gets the whole history, in order and as written.
+
+**Hidden things leave no trace**
+- Removing an event that a viewer may not see doesn't change their answer. The one exception is the
+  redaction or withholding that settled what they get of a report.
+- If the policy holds a report from a viewer until a decision, it leaves no trace before one.
+- Renaming another person, throughout a role whose names the viewer may not know, doesn't change the
+  answer.
+- Authors never get the text of an invitation, an acceptance or a decline. Reviewers never get a
+  decision's, unless the policy allows it. Their answers are the same whatever those texts say.
+- Only an editor who isn't recused gets ids and warnings: every id, and just the warnings above.
+  Anyone else's answer is the same whichever ids were chosen, so long as the same ones match.
+
+**Names,** in an entry's `by` and `to`. A text may still hold one.
 - Where an entry mentions someone as a reviewer, authors and other reviewers don't get the name.
   Where it mentions someone as an author, reviewers don't. Where it mentions someone as an editor,
-  neither does under `editors_are_named: false`. A recused person gets no names at all.
-- So, texts aside, a reviewer never gets the name of someone who hasn't been an editor of this paper,
-  and an author never gets that of someone who has only been a reviewer.
-- An author gets each invitation, acceptance and decline with an empty text, and the same page or
-  refusal whatever those texts say. The same goes for a reviewer and decisions, unless the policy
-  lets reviewers read them. A report that was redacted in time has the new text, and every other
-  entry, in anyone's view, has its event's.
-- In one view, each hidden person has one stand-in for each role, and shares it with nobody.
-- A person keeps the first role that they were given, so a reviewer who is later named as an editor
-  keeps a reviewer's view.
+  neither does under `editors_are_named: false`.
+- So a reviewer gets no name but that of someone who has been an editor of this paper, and an author
+  never gets the name of someone who has only been a reviewer.
+- In one view, each hidden person has one stand-in for each role, and shares it with nobody. So a
+  viewer can tell when two entries are by the same reviewer.
+
+**Screening**
+- If a report is redacted or withheld before it reaches a viewer, their answer is just what it would
+  be had the report been written that way, or never written.
+- If the policy holds a report from a viewer until a decision, and it's screened before one, nothing
+  in their answer depends on what it first said.
+- A reviewer who isn't recused keeps their own reports as written. Authors who aren't recused all get
+  the same reports, with the same texts.
+- Every text that's shown is its event's own, unless it's that of a report that was redacted in time.
+
+**Recusal**
 - A person is recused just when the rule above says so. They then get only their own events and the
-  one that recused them, each with them as "You". After that, no later event or change of policy
-  alters any answer to them, and markers from before it are refused.
-- A recusal in the role of reviewer or editor, even their own, changes nothing in an author's page
-  or refusal.
-- Under one policy, a page's marker is accepted later and goes on with no gap or repeat, and new
-  events, screening included, don't change a viewer's earlier entries, unless they recuse that
-  viewer. A marker reads back from its text.
-- The status and the last activity are just as above, and are the same on all of a viewer's pages,
-  even an empty one. The date is that of one of their entries, and any status but `under_review` is
-  the verdict of one. An author or an editor who isn't recused gets the whole history's status.
+  one that recused them, with "You" for themselves and stand-ins for everyone else.
+- After that, no later event or change of policy alters their answers, and their earlier markers are
+  refused.
+- A recusal in the role of reviewer or editor, even their own, doesn't change an author's answer.
+
+**Paging,** under one policy, unless the viewer is recused in between
+- A page's marker is accepted later, and goes on with no gap or repeat. It reads back from its text.
+- New events, screening included, don't change a viewer's earlier entries.
+
+**Where the paper stands**
+- The status and the last activity follow the rules above, from just the events that the viewer may
+  see. They're the same on all of that viewer's pages, even an empty one.
+- The date is that of one of their entries. Any status but `under_review` is the verdict of one.
+- An author or an editor who isn't recused gets the whole history's status.
 
 ### Where the proofs stop
 - **What's proved of a reviewer's view is about those whose first role is reviewer.** Rule 2 in
@@ -196,13 +211,15 @@ harms.stet state most of them. A viewer is an author, a reviewer or an editor by
   reader may learn a name from it, as from a signed report that nobody screened. The library never
   looks for names in a text. A reviewer reads any redaction that's to them, even one that was meant
   for someone else's report.
-- **Whether a screening came in time is judged by the policy that you pass.** Under `at_once` it's
-  always too late for the authors, and for the reviewers who have accepted. So a change to `at_once`
-  shows them, as written, reports that were screened under the old policy. No warning says that it's
-  too late for a reviewer.
+- **A change of policy can undo a screening.** Whether one came in time is judged by the policy that
+  you pass now. A change to `at_once` shows screened reports, as written, to the authors or to the
+  reviewers who had accepted. A change from `hidden` to `after_decision` does the same for reports
+  that were screened only after a decision, though the editor had no warning at the time.
+- **A screening with no warning may still be too late for a reviewer.** Under
+  `reports_to_other_reviewers: at_once`, it always is for those who are reviewing at the time.
 - **A reviewer's or a recused person's status may be out of date,** and the page doesn't say so. A
   reviewer who isn't shown a rejection may still read "Under review". A recused person's status goes
-  by just the events that they keep, so it may be older than one that they had before, or be gone.
+  by just the events that they keep, so it may be gone, or go back from "Rejected" to "Under review".
 - **The proofs are about the `Page` or the refusal,** and not about how it's printed or how long the
   call takes. Each call reads the whole history, so hidden events do add to its time and memory. A
   redaction costs as much as if each report that it applies to had been written with its text.
