@@ -85,3 +85,7 @@ pub const reported: List<Event> = [
 pub const redact = screening(:redaction, ravi, "r1", "Sound")
 pub const withhold = screening(:withholding, ravi, "r1", "Signed")
 pub const decide = did(eve, :decision(:revise), "Dear Ann")
+
+// Ravi is the only reviewer so far, and has signed his report.
+pub const signed = report(ravi, "r1", "Sound. Ravi")
+pub const one_report: List<Event> = reported[..3] + [signed]
