@@ -155,6 +155,30 @@ spec fn holds_reports(policy: Policy, role: Role) -> Bool {
   }
 }
 
+// Sending a report again gets nothing past an editor. An author or another reviewer gets just what
+// they would have if it had been sent once.
+pub proof fn a_repeat_leaves_no_trace(
+  history: [Event],
+  at: Int,
+  purged: [Event],
+  policy: Policy,
+  person: Person,
+  after: Marker?,
+  size: PageSize,
+) {
+  require is_repeat(history, at), purged == history.without(at)
+
+  claim if page(history, policy, person) returns first
+      and first.role != :editor
+      and history[at].by != viewer_of(first, person).party {
+    answer(history, policy, person, after, size) == answer(purged, policy, person, after, size)
+  }
+
+  if Viewer.find(history, person) is some(viewer) and not may_see(history, at, policy, viewer) {
+    hidden_events_leave_no_trace(history, at, purged, policy, person, after, size)
+  }
+}
+
 // No editor can take a report from its writer, or put other words in it.
 pub proof fn a_writer_keeps_their_report(
   history: [Event],

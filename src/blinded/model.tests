@@ -29,8 +29,8 @@ fn cast(who: Who, role: Role) -> Party {
 }
 
 // With their own dates and texts, events can't be mistaken for each other. But real ones can be
-// alike in every field, and nothing says that their dates are in order.
-type Stamps = rising | falling | alike
+// alike in every field, or have an earlier one's text, and nothing says that dates are in order.
+type Stamps = rising | falling | alike | recurring
 
 fn history_of(steps: [Step], stamps: Stamps) -> List<Event> {
   var history = List<Event>()
@@ -48,13 +48,18 @@ fn history_of(steps: [Step], stamps: Stamps) -> List<Event> {
 
     to = roles.1.map(role => cast(step.to, role))
     days = match stamps {
-      :rising => at
+      :rising | :recurring => at
       :falling => -at
       :alike => 0
     }
 
     date = day.plus_days(days) else panic("a generated history is short")
-    text: Text = if stamps == :alike { "" } else { "#{at}" }
+    text: Text = match stamps {
+      :rising | :falling => "#{at}"
+      :alike => ""
+      :recurring => "#{at % 2}"
+    }
+
     id: Id? = match step.kind {
       :report => step.id
       :redaction | :withholding => step.id else :r1
@@ -121,6 +126,9 @@ fn model_time(history: [Event], policy: Policy, me: Party, at: Int) -> (Int, Boo
   if me.role == :editor or parties(event).has(me) or event.kind == :submission {
     return (at, false, at)
   }
+
+  redated = history[..at].map(earlier => Event { ..earlier, date: event.date })
+  if event.kind == :report and event.report_id is not none and redated.has(event) { return none }
 
   var release = at
   match model_timing(policy, me.role, event.kind) {
