@@ -10,6 +10,7 @@
 1. What I may not see leaves no trace in what I get: not in event numbers, totals, stand-in names,
    page markers, refusals, the status or the last activity. The one exception is a redaction or
    withholding that settles what I get of a report, and it leaves only the trace that rule 8 gives it.
+   Here and in rule 8, a report and its repeats count as one.
 2. Authors and reviewers never learn each other's names. But someone who is first named as an
    editor, even by one comment, keeps an editor's view if they go on to review, since they've had
    the names already. README.md gives the other limits, under "Where the proofs stop".
@@ -35,6 +36,8 @@
     size or marker, even a page with no entries.
 14. My status follows the submissions, revisions and decisions that I may see, in the order in which
     they were recorded. My last activity is the greatest date of any event that I may see.
+15. As an author or a reviewer, I get exactly what I'd get had someone else's repeat never been
+    recorded.
 
 ## Other rules
 - Events aren't checked against each other, so a report with no invitation, or dates out of order,
@@ -45,7 +48,8 @@
   keeps, they're "You" in every role.
 - A reviewer's recusal doesn't withhold their report, which is released like any other.
 - Someone who was first named as an author, and writes a report as a reviewer, gets it screened as
-  the other authors do. A reviewer who also decides as an editor gets that decision like any other.
+  the other authors do, and doesn't get its repeats. A reviewer who also decides as an editor gets
+  that decision like any other.
 - Report ids are compared byte for byte, and two reviewers may use the same one.
 - A warning goes by the policy and the earlier events alone, so it's given even if every author has
   recused. Under `reports_to_authors: hidden`, it's never too late for the authors.

@@ -129,6 +129,10 @@ Editors and the report's writer keep it as written. For anyone else, what counts
 events before the report would join their view. A later one changes nothing for them, though it still
 counts for a reviewer who has yet to catch up. All the authors get the same, whenever they were added.
 
+A report is a **repeat** if an earlier one, as written, has the same reviewer, id and text, byte for
+byte, whatever their dates. Only editors and its writer get a repeat, so a retry can't get past a
+screening. A report with no id is never a repeat.
+
 Only an editor who isn't recused gets `report_id` in an entry, and a `warning` where one applies. The
 command prints them after the action, as in `You withheld a report by Ravi (reviewer) [r9] (no such
 report)`, and JSON leaves out either where there's none.

@@ -4,20 +4,22 @@
 set -eu
 
 # 100,000 reports all wait for one decision. Each is then redacted, and every second one withheld.
-# Rosa accepts last. With "one", every report is by one reviewer and has one id.
+# Rosa accepts last. With "one", every report is by one reviewer and has one id. With "repeats",
+# they have just 50,000 texts between them as well.
 history() {
   awk -v sharing="$1" '
     function event(kind, by, rest) {
       printf ",{\"date\":\"2027-01-04\",\"kind\":%s,\"by\":%s%s}\n", kind, by, rest
     }
-    function key(n) { return sharing == "one" ? 1 : n }
+    function key(n) { return sharing == "many" ? n : 1 }
+    function written(n) { return "secret " (sharing == "repeats" ? n % 50000 : n) }
     function reviewer(n) { return "{\"role\":\"reviewer\",\"person\":\"rev" key(n) "\"}" }
     function about(n, text) { return ",\"report_id\":\"id" key(n) "\",\"text\":\"" text "\"" }
     BEGIN {
       eve = "{\"role\":\"editor\",\"person\":\"Eve\"}"
       print "{\"events\":[{\"date\":\"2027-01-04\",\"kind\":\"submission\","
       print "\"by\":{\"role\":\"author\",\"person\":\"Ann\"}}"
-      for (n = 1; n <= 100000; n++) event("\"report\"", reviewer(n), about(n, "secret"))
+      for (n = 1; n <= 100000; n++) event("\"report\"", reviewer(n), about(n, written(n)))
       for (n = 1; n <= 100000; n++) {
         event("\"redaction\"", eve, ",\"to\":" reviewer(n) about(n, "Fine " n))
         if (n % 2 == 1) event("\"withholding\"", eve, ",\"to\":" reviewer(n) about(n, "secret"))
@@ -51,3 +53,9 @@ history one > one.json
 for person in Ann Eve; do view one.json "$person"; done
 [ "$(grep -cxF '   | Fine 100000' Ann)" = 100000 ]
 [ "$(grep -cE 'too late|no such' Eve)" = 1 ]
+
+history repeats > repeats.json
+for person in Ann Rosa rev1; do view repeats.json "$person"; done
+[ "$(grep -cxF '   | Fine 100000' Ann)" = 50000 ]
+expect_line Rosa "Reviewer's view, 50,003 events"
+[ "$(grep -c 'You reported' rev1)" = 100000 ]

@@ -4,8 +4,9 @@
 part proofs/feeds, proofs/sources, proofs/statuses, proofs/twins, proofs/removals
 
 import ./events { Event, Party }
-import ./policies { Policy }
+import ./policies { Access, Policy }
 import ./proofs/swaps { Swap }
+import ./repeats { Reports, are_copies, is_repeat, is_repeated }
 import ./screenings { Screenings, last_screening, screened, screens }
 import ./statuses { Status, next_status, status_after, status_by, status_of }
 import ./viewers { Viewer, kept_after_recusal, kept_events, recuses }
@@ -42,12 +43,15 @@ type Feed {
   // These are held until a decision, and then wait along with it.
   sealed: List<Int> = [],
   screenings: Screenings = Screenings(),
+  reports: Reports = Reports(),
   // The status by the shown events, and what it will be once the waiting ones have joined them.
   status: Status? = none,
   caught_up_status: Status? = none,
 }
 
 fn Feed.add(edit self, history: [Event], at: Int, policy: Policy, viewer: Viewer) {
+  from history
+
   proved require 0 <= at < history.size, not viewer.is_recused
   proved require @matches(history[..at], policy, viewer)
 
@@ -56,6 +60,13 @@ fn Feed.add(edit self, history: [Event], at: Int, policy: Policy, viewer: Viewer
   proof visible_takes_a_step(history[..at + 1], policy, viewer)
   event = history[at]
   @screenings.add(history, at)
+
+  // Editors get every report, and a writer gets their own. Nobody else gets a repeat.
+  if viewer.party.role != :editor {
+    is_new = @reports.add(history, at)
+    if not is_new and event.by != viewer.party { return }
+  }
+
   match policy.access(viewer.party, event) {
     :denied => return
     :direct => {
@@ -170,7 +181,7 @@ internal spec fn is_due(history: [Event], at: Int, policy: Policy, viewer: Viewe
     return is_in_time and (history[at].involves(party) or recuses(history[at], party))
   }
 
-  match policy.access(party, history[at]) {
+  match access_at(history, at, policy, party) {
     :denied => false
     :direct => true
     :when_engaged => is_engaged_since(history, at, party)
@@ -178,6 +189,15 @@ internal spec fn is_due(history: [Event], at: Int, policy: Policy, viewer: Viewe
       releases(history[i], policy, party) and is_engaged_since(history, i, party)
     }
   }
+}
+
+// Only editors and its writer get a repeat.
+spec fn access_at(history: [Event], at: Int, policy: Policy, viewer: Party) -> Access {
+  require 0 <= at < history.size
+
+  event = history[at]
+  if is_repeat(history, at) and viewer.role != :editor and event.by != viewer { return :denied }
+  policy.access(viewer, event)
 }
 
 spec fn releases(event: Event, policy: Policy, viewer: Party) -> Bool {

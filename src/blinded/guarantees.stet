@@ -17,7 +17,7 @@ fn answer(
 
 // A hidden event leaves no trace. To compare two histories, remove theirs one at a time. A report
 // that was withheld in time is hidden too. The one exception is the screening that counts for a
-// report whose turn has come.
+// report whose turn has come. A report counts as one with its repeats, so remove those first.
 pub proof fn hidden_events_leave_no_trace(
   history: [Event],
   at: Int,
@@ -27,7 +27,7 @@ pub proof fn hidden_events_leave_no_trace(
   after: Marker?,
   size: PageSize,
 ) {
-  require 0 <= at < history.size, purged == history.without(at)
+  require 0 <= at < history.size, purged == history.without(at), not is_repeated(history, at)
   require if Viewer.find(history, person) is some(viewer) {
     not may_see(history, at, policy, viewer) and not settles_a_report(history, at, policy, viewer)
   }
@@ -43,7 +43,8 @@ pub proof fn hidden_events_leave_no_trace(
 
 // A report that's screened in time gives just what it would have if it had never been written, or
 // had been written that way, with no id for a screening to find. Do that to each report in turn,
-// and the screenings settle nothing, so they can be removed like any hidden event.
+// and the screenings settle nothing, so they can be removed like any hidden event. Here too, a
+// report's repeats are removed first.
 pub proof fn screening_rewrites_the_past(
   history: [Event],
   at: Int,
@@ -56,6 +57,7 @@ pub proof fn screening_rewrites_the_past(
   spec person = viewer.party.person
 
   require 0 <= at < history.size, Viewer.find(history, person) == viewer
+  require not is_repeat(history, at), not is_repeated(history, at)
   require screening_of(history, at, policy, viewer) is some(i) and match history[i].kind {
     :withholding => as_if == history.without(at)
     else => as_if

@@ -116,7 +116,8 @@ pub proof fn letters_tell_an_author_nothing(
 }
 
 // If an editor screens a held report before any decision follows it, nothing that it said reaches
-// an author or another reviewer, such as a signature or an insult. No later event can undo that.
+// an author or another reviewer, such as a signature or an insult. No later event can undo that,
+// not even a repeat. The report is reworded along with its repeats, and not into another's copy.
 pub proof fn a_screened_text_never_gets_out(
   history: [Event],
   at: Int,
@@ -130,8 +131,11 @@ pub proof fn a_screened_text_never_gets_out(
 ) {
   require 0 <= at < screened_at < history.size, screens(history[screened_at], history[at])
   require every i in at..screened_at { history[i].kind is not :decision(_) }
-  require history[at].by.person != person
-  require reworded == history.with_item_at(at, Event { ..history[at], text })
+  require history[at].by.person != person, not is_repeat(history, at)
+  require every event in history { not are_copies(event, Event { ..history[at], text }) }
+  require reworded == history.map(event => {
+    if are_copies(event, history[at]) { Event { ..event, text } } else { event }
+  })
 
   claim if page(history, policy, person) returns first and holds_reports(policy, first.role) {
     answer(history, policy, person, after, size) == answer(reworded, policy, person, after, size)
@@ -223,6 +227,7 @@ pub proof fn ids_tell_only_editors_anything(
   require every at in 0..history.size {
     every i in at + 1..history.size {
       screens(history[i], history[at]) == screens(relabeled[i], relabeled[at])
+        and are_copies(history[at], history[i]) == are_copies(relabeled[at], relabeled[i])
     }
   }
 

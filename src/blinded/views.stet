@@ -13,7 +13,7 @@ import ./markers { Marker }
 import ./policies { Policy }
 import ./proofs/letters { are_twins, differ_only_in_letters, is_closed_letter }
 import ./proofs/swaps { Swap }
-import ./repeats { is_repeat }
+import ./repeats { are_copies, is_repeat, is_repeated }
 import ./screenings { screens }
 import ./statuses { Status, status_by }
 import ./viewers { Viewer }
