@@ -4,8 +4,8 @@ import ./blinded/events { Event }
 import ./blinded/markers { Marker }
 import ./blinded/policies { Policy }
 import ./blinded/samples {
-  abe, ann, dated, decide, did, ed, eve, ravi, redact, report, reported, rosa, ruth, screening,
-  sent, withhold,
+  abe, ann, dated, decide, did, ed, eve, one_report, ravi, redact, report, reported, rosa, ruth,
+  screening, sent, withhold,
 }
 import ./blinded/views { Page }
 import ./blinded/warnings { Warning }
@@ -252,6 +252,37 @@ test "a screening that's late for one report has the warning, and still counts f
   later = [decide, report(ravi, "r1", "Still sound. Ravi"), redact, decide]
   expect warnings_of(later) == [none, none, :too_late_for_authors, none]
   expect reports(later, "Ann") == ["Sound. Ravi", "Too small", "Sound"]
+}
+
+// The person's view, once Rosa has been invited after Ravi's report and these events have followed.
+fn invited_view(later: [Event], person: Text) -> Page {
+  views.page(dated(one_report + [sent(eve, :invitation, rosa)] + later), Policy {}, person)
+}
+
+test "a redaction that's sent to the wrong reviewer has no text for them" {
+  misaddressed = screening(:redaction, rosa, "r1", "Sound")
+  shown = invited_view([misaddressed], "Rosa")
+  expect shown.total == 3
+  expect display.page_text(shown)
+    .ends_with("\n3. 2027-01-06 Eve (editor) redacted a report by You\n")
+
+  entry = invited_view([misaddressed], "Eve").entries[5]
+  expect entry.text == "Sound" and entry.warning == :no_such_report
+  expect invited_view([misaddressed, did(eve, :recusal)], "Eve").entries[2].text == "Sound"
+}
+
+test "neither a later report nor a recusal gives a reviewer that text" {
+  later = [screening(:withholding, rosa, "r1", "Signed"), report(rosa, "r1", "Too small")]
+  expect invited_view(later, "Rosa").entries[2].text == ""
+  expect invited_view(later + [did(rosa, :recusal)], "Rosa").entries.map(e => (e.kind, e.text))
+    == [(:invitation, ""), (:withholding, ""), (:report, "Too small"), (:recusal, "")]
+}
+
+test "a reviewer gets the text of a screening just if it has their report's id" {
+  later = [redact, screening(:redaction, ravi, "r2", "Too small")]
+  expect invited_view(later, "Ravi").entries[4..].map(entry => entry.text) == ["Sound", ""]
+  expect invited_view(later + [did(ravi, :recusal)], "Ravi").entries[3..].map(entry => entry.text)
+    == ["Sound", "", ""]
 }
 
 test "an id can't forge an entry" {
