@@ -151,6 +151,35 @@ pub proof fn a_screened_text_never_gets_out(
   }
 }
 
+// A screening that applies to no report may have been meant for someone else's. Whatever it says,
+// every reviewer's answer is the same, even that of the one whom it's to, recused or not.
+pub proof fn a_stray_screening_tells_a_reviewer_nothing(
+  history: [Event],
+  at: Int,
+  text: Text,
+  reworded: [Event],
+  policy: Policy,
+  person: Person,
+  after: Marker?,
+  size: PageSize,
+) {
+  require 0 <= at < history.size, history[at].kind is :redaction | :withholding
+  require every i in 0..at { not screens(history[at], history[i]) }
+  require reworded == history.with_item_at(at, Event { ..history[at], text })
+
+  claim if page(history, policy, person) returns first and first.role == :reviewer {
+    answer(history, policy, person, after, size) == answer(reworded, policy, person, after, size)
+  }
+
+  if Viewer.find(history, person) is some(viewer) and viewer.party.role == :reviewer {
+    prove every i in 0..history.size { arrives_alike(history, reworded, i, policy, viewer) } by {
+      feeds.screening_is_alike(history, reworded, i, policy, viewer)
+    }
+
+    twins_get_one_answer(history, reworded, policy, viewer, after, size)
+  }
+}
+
 spec fn holds_reports(policy: Policy, role: Role) -> Bool {
   match role {
     :editor => false

@@ -178,10 +178,11 @@ fn model_mention(sight: Sight, policy: Policy, seen: [Party], party: Party) -> M
   Mention { role, name: :stand_in(earlier.size + 1) }
 }
 
-fn model_has_text(sight: Sight, policy: Policy, kind: Kind) -> Bool {
-  match (sight.me.role, kind) {
+fn model_has_text(history: [Event], policy: Policy, sight: Sight, at: Int) -> Bool {
+  match (sight.me.role, history[at].kind) {
     (:author, :invitation | :acceptance | :decline) => false
     (:reviewer, :decision(_)) => policy.reviewers_read_decision_letters
+    (:reviewer, :redaction | :withholding) => history[..at].any(e => model_screens(history[at], e))
     else => true
   }
 }
@@ -209,7 +210,7 @@ fn model_entries(history: [Event], policy: Policy, sight: Sight) -> List<Entry> 
       kind: event.kind,
       by: model_mention(sight, policy, seen, event.by),
       to: event.to.map(to => model_mention(sight, policy, seen, to)),
-      text: if model_has_text(sight, policy, event.kind) { event.text } else { "" },
+      text: if model_has_text(history, policy, sight, at) { event.text } else { "" },
       report_id: if model_has_ids(sight) { event.report_id } else { none },
       warning: if model_has_ids(sight) { model_warning(history, policy, at) } else { none },
     }
@@ -318,9 +319,9 @@ test "dropping every hidden event and changing every hidden name and text change
       for at in sight.positions.sorted() {
         event = model_event(history, sight, at)
         to = event.to.map(party => disguised(party, sight, policy))
-        text: Text = if model_has_text(sight, policy, event.kind) { event.text } else { "Dear Sam" }
-        report_id =
-          event.report_id.map(id => ReportId(if model_has_ids(sight) { id } else { "#{at}" }))
+        has_text = model_has_text(history, policy, sight, at)
+        text: Text = if has_text { event.text } else { "Dear Sam" }
+        report_id = event.report_id.map(id => relabeled(id, event, at, sight))
         other.push(Event { ..event, by: disguised(event.by, sight, policy), to, text, report_id })
       }
     }
@@ -328,6 +329,12 @@ test "dropping every hidden event and changing every hidden name and text change
     expect ask(other, policy, person, marker, size) == ask(history, policy, person, marker, size)
     expect ask(other, policy, person, none, 999) == ask(history, policy, person, none, 999)
   }
+}
+
+// A reviewer's own ids still match, since that decides which screenings' texts they get.
+fn relabeled(id: ReportId, event: Event, at: Int, sight: Sight) -> ReportId {
+  if model_has_ids(sight) { return id }
+  ReportId(if parties(event).has(sight.me) { "my {id}" } else { "#{at}" })
 }
 
 // The new name depends on the role, so this also hides that one person has two.
