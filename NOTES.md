@@ -38,6 +38,7 @@
     they were recorded. My last activity is the greatest date of any event that I may see.
 15. As an author or a reviewer, I get exactly what I'd get had someone else's repeat never been
     recorded.
+16. Nothing that a reviewer gets depends on the text of a screening that applies to no report.
 
 ## Other rules
 - Events aren't checked against each other, so a report with no invitation, or dates out of order,

@@ -124,6 +124,7 @@ activity 2027-01-05`. The last activity is the greatest date of those events, of
 A report may have a `report_id`. A `redaction` or a `withholding` must have one, and applies to every
 earlier report with that id by the reviewer whom it's `to`, even if either person has recused. A
 redaction's text replaces the report's. A withholding keeps the report back, and its text says why.
+If it applies to no report, the reviewer gets its entry with no text, recused or not.
 
 Editors and the report's writer keep it as written. For anyone else, what counts is the last of these
 events before the report would join their view. A later one changes nothing for them, though it still
@@ -213,8 +214,8 @@ an author, a reviewer or an editor by their first role, and keeps it whatever th
   that it gives. A recusal by "ed" leaves "Ed" his whole view, with no warning.
 - **A text or a date that's shown is as it was recorded,** by its writer or in a redaction, and a
   reader may learn a name from it, as from a signed report that nobody screened. The library never
-  looks for names in a text. A reviewer reads any redaction that's to them, even one that was meant
-  for someone else's report.
+  looks for names in a text. A reviewer reads a redaction that was meant for someone else's report
+  if it's sent to them, and they have an earlier report with the same id.
 - **A change of policy can undo a screening.** Whether one came in time is judged by the policy that
   you pass now. A change to `at_once` shows screened reports, as written, to the authors or to the
   reviewers who had accepted. A change from `hidden` to `after_decision` does the same for reports

@@ -5,7 +5,7 @@ part proofs/entries
 
 import json { Json }
 import time
-import ./events { Event, Kind, Party, Person, ReportId, Role }
+import ./events { Event, Kind, Party, Person, ReportId, Role, is_screening }
 import ./policies { Policy }
 import ./proofs/letters { is_closed_letter, read_alike }
 import ./proofs/swaps { Swap }
@@ -65,12 +65,27 @@ fn gets_text(viewer: Viewer, kind: Kind, policy: Policy) -> Bool {
   }
 }
 
+// The ids of the reports that the viewer has written so far. Their view has all of those, in order.
+type OwnReports { ids: Set<ReportId> = Set() }
+
+fn OwnReports.add(edit self, event: Event, viewer: Party) {
+  if event.kind == :report and event.by == viewer and event.report_id is some(id) { @ids.add(id) }
+}
+
+// A screening that's to the viewer and finds none of them may hold someone else's report.
+fn OwnReports.are_missed_by(self, event: Event, viewer: Party) -> Bool {
+  is_screening(event.kind)
+    and event.to == viewer
+    and event.report_id is some(id)
+    and not @ids.has(id)
+}
+
 internal fn blind(visible: [Event], policy: Policy, viewer: Viewer) -> List<Entry> {
   claim result.size == visible.size
   claim every at, entry in result { is_entry_for(entry, visible, at, policy, viewer) }
 
   gets_ids = viewer.party.role == :editor and not viewer.is_recused
-  var cast = Cast {}, ledger = Ledger(), entries = List<Entry>()
+  var cast = Cast {}, ledger = Ledger(), own = OwnReports {}, entries = List<Entry>()
   for at, event in visible {
     invariant entries.size == at
     invariant every i, entry in entries { is_entry_for(entry, visible, i, policy, viewer) }
@@ -88,17 +103,19 @@ internal fn blind(visible: [Event], policy: Policy, viewer: Viewer) -> List<Entr
 
     by = cast.mention(event.by, policy, viewer)
     to = if event.to is some(party) { cast.mention(party, policy, viewer) } else { none }
+    has_text = gets_text(viewer, event.kind, policy) and not own.are_missed_by(event, viewer.party)
     entries.push(Entry {
       number: at + 1,
       date: event.date,
       kind: event.kind,
       by,
       to,
-      text: if gets_text(viewer, event.kind, policy) { event.text } else { "" },
+      text: if has_text { event.text } else { "" },
       report_id: if gets_ids { event.report_id } else { none },
       warning: if gets_ids { ledger.warning(event) } else { none },
     })
 
+    own.add(event, viewer.party)
     if gets_ids { ledger.add(visible, at, policy) }
   }
 

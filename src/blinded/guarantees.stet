@@ -164,7 +164,7 @@ pub proof fn only_permitted_events_are_shown(
       and Viewer.find(history, person) is some(viewer) {
     every entry in shown.entries {
       at = sources(history, policy, viewer)[entry.number - 1]
-      tells_of(entry, as_received(history, at, policy, viewer), policy, viewer)
+      tells_of(entry, as_read(history, at, policy, viewer), policy, viewer)
         and may_see(history, at, policy, viewer)
     }
   }
@@ -180,6 +180,14 @@ pub proof fn only_permitted_events_are_shown(
   if Viewer.find(history, person) is some(viewer) {
     feeds.sources_are_exact(history, policy, viewer)
   }
+}
+
+// A reviewer gets no text with a screening that applies to no report.
+spec fn as_read(history: [Event], at: Int, policy: Policy, viewer: Viewer) -> Event {
+  require 0 <= at < history.size
+
+  event = as_received(history, at, policy, viewer)
+  if is_stray(history, at, viewer.party) { Event { ..event, text: "" } } else { event }
 }
 
 spec fn tells_of(entry: Entry, event: Event, policy: Policy, viewer: Viewer) -> Bool {
@@ -221,7 +229,7 @@ pub proof fn permitted_events_are_shown_once(
     is_permutation(places, permitted)
       and shown.entries.size == permitted.size
       and every i, entry in shown.entries {
-        tells_of(entry, as_received(history, places[i], policy, viewer), policy, viewer)
+        tells_of(entry, as_read(history, places[i], policy, viewer), policy, viewer)
       }
   }
 

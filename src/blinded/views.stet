@@ -14,7 +14,7 @@ import ./policies { Policy }
 import ./proofs/letters { are_twins, differ_only_in_letters, is_closed_letter }
 import ./proofs/swaps { Swap }
 import ./repeats { are_copies, is_repeat, is_repeated }
-import ./screenings { screens }
+import ./screenings { is_stray, screens }
 import ./statuses { Status, status_by }
 import ./viewers { Viewer }
 
