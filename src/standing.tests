@@ -1,4 +1,5 @@
 // What the top of each page says about where the paper stands.
+import json
 import time
 import ./blinded/events { Event }
 import ./blinded/markers { Marker }
@@ -157,4 +158,31 @@ test "a recused person's status follows just the events that they keep" {
     == "Awaiting revision, last activity 2027-01-07"
   expect standing(sent_back + [did(author("Eve"), :revision)] + later, "Eve")
     == "Under review, last activity 2027-01-06"
+}
+
+test "a recused author has no status, rather than a false one" {
+  history = reviewed + [reject, did(ann, :recusal)]
+  expect standing(history, "Ann") == "Last activity 2027-01-06"
+  expect not json.encode(views.page(history, Policy {}, "Ann")).contains("status")
+  expect views.page(history, Policy {}, each("Ravi", "Eve")).status == :rejected
+}
+
+test "a recused editor has no status, rather than their own overturned verdict" {
+  history = reviewed + [reject, did(eve, :recusal), did(ed, :decision(:accept))]
+  expect standing(history, "Eve") == "Last activity 2027-01-06"
+  expect standing(history, "Ann") == "Accepted, last activity 2027-01-07"
+}
+
+test "a reviewer has a status only from when they accept until they decline" {
+  expect standing(reviewed[..2], "Ravi") == "Last activity 2027-01-02"
+  expect standing(reviewed[..3], "Ravi") == "Under review, last activity 2027-01-03"
+  expect standing(reviewed + [did(ravi, :decline)], "Ravi") == "Last activity 2027-01-05"
+}
+
+test "a reviewer who isn't shown decisions has no status, whether or not there's been one" {
+  hiding = Policy { reviewers_see_decisions: false }
+  expect standing(reviewed, "Ravi", hiding) == "Last activity 2027-01-04"
+  expect standing(reviewed + [reject], "Ravi", hiding) == "Last activity 2027-01-04"
+  expect standing(reviewed + [reject], each("Ann", "Eve"), hiding)
+    == "Rejected, last activity 2027-01-05"
 }
