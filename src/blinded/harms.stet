@@ -519,6 +519,19 @@ pub proof fn authors_and_editors_get_the_true_status(
   }
 }
 
+// Nobody is told a false status. If a page has one, it's that of the whole history.
+pub proof fn a_status_is_never_false(
+  history: [Event],
+  policy: Policy,
+  person: Person,
+  after: Marker?,
+  size: PageSize,
+) {
+  claim if page(history, policy, person, after, size) returns shown {
+    shown.status is none or shown.status == status_by(history)
+  }
+}
+
 // The top of a page betrays no verdict and no date that the viewer's own entries don't have.
 pub proof fn the_heading_tells_no_secret(
   history: [Event],

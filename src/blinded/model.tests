@@ -218,10 +218,14 @@ fn model_entries(history: [Event], policy: Policy, sight: Sight) -> List<Entry> 
 }
 
 // The last submission or decision counts, unless a revision follows it and the paper is still open.
-fn model_status(history: [Event], sight: Sight) -> Status? {
+fn model_status(history: [Event], policy: Policy, sight: Sight) -> Status? {
+  reply = history.last_where(e => e.by == sight.me and e.kind is :acceptance | :decline)
+  is_following = reply?.kind == :acceptance and policy.reviewers_see_decisions
+  if sight.is_recused or (sight.me.role == :reviewer and not is_following) { return none }
+
   var is_revised = false
-  for at in reverse sight.positions.sorted() {
-    match history[at].kind {
+  for event in history.reversed() {
+    match event.kind {
       :revision => is_revised = true
       :submission => return :under_review
       :decision(:accept) => return :accepted
@@ -292,7 +296,8 @@ test "the pages add up to the model's view" (world: World, policy: Policy, size:
       next = page(history, policy, person, marker, size)
       expect next.total == sight.positions.size
       expect next.role == sight.me.role and next.is_recused == sight.is_recused
-      expect next.status == model_status(history, sight) and next.last_activity == last_activity
+      expect next.status == model_status(history, policy, sight)
+      expect next.last_activity == last_activity
       entries.extend(next.entries)
       if not next.has_more { break }
       expect next.entries.size == size
