@@ -1,11 +1,5 @@
 # Notes
 
-## Open questions
-- Should a page say that its status may be out of date? Rules 1 and 4 let it follow only the events
-  that I may see. So a reviewer who declined, or from whom decisions are hidden, still reads "Under
-  review" after a rejection, and a recused editor reads their own last verdict for good. For now the
-  page adds nothing, though a caution that went by the role, the policy and my own events is safe.
-
 ## Rules that must always hold
 1. What I may not see leaves no trace in what I get: not in event numbers, totals, stand-in names,
    page markers, refusals, the status or the last activity. The one exception is a redaction or
@@ -34,8 +28,8 @@
 12. Unless the policy allows it, nothing that a reviewer gets depends on a decision's text.
 13. For one history and policy, all my pages have the same status and last activity, whatever their
     size or marker, even a page with no entries.
-14. My status follows the submissions, revisions and decisions that I may see, in the order in which
-    they were recorded. My last activity is the greatest date of any event that I may see.
+14. If my page has a status, it's the one that the whole history gives. My last activity is the
+    greatest date of any event that I may see.
 15. As an author or a reviewer, I get exactly what I'd get had someone else's repeat never been
     recorded.
 16. Nothing that a reviewer gets depends on the text of a screening that applies to no report.

@@ -105,11 +105,13 @@ author is recused only by their recusal in the role of author. One that they mak
 an editor counts as someone else's, so only the editors see it.
 
 ### Where the paper stands
-Every page has a `status` and a `last_activity`. They go by all the events that the viewer may see,
-on any page, and by no others. So two people may get different ones.
+Every page has a `last_activity`, which is the greatest date of all the events that the viewer may
+see, of any kind and on any page. So two people may get different ones.
 
-The status follows those events in the order in which they were recorded, whatever their dates, and
-even if a reviewer caught up with them in another order.
+A page's `status` is the whole history's, so only those who may see all that it depends on get one.
+A recused person never does. A reviewer does only if they've accepted and not declined since, and
+`reviewers_see_decisions` is true. It follows the events in the order in which they were recorded,
+whatever their dates, and even if a reviewer caught up with them in another order.
 
 | Event | Makes the status |
 |-|-|
@@ -117,8 +119,8 @@ even if a reviewer caught up with them in another order.
 | `decision` | `awaiting_revision`, `accepted` or `rejected`, by its verdict |
 | `revision` | `under_review`, unless it's `accepted` or `rejected`, which stays |
 
-With none of these there's no status. JSON then leaves it out, and the command prints only `Last
-activity 2027-01-05`. The last activity is the greatest date of those events, of any kind.
+With none of these nobody has a status. Where there's none, JSON leaves it out, and the command prints
+only `Last activity 2027-01-05`.
 
 ### Screening a report
 A report may have a `report_id`. A `redaction` or a `withholding` must have one, and applies to every
@@ -222,9 +224,6 @@ an author, a reviewer or an editor by their first role, and keeps it whatever th
   that were screened only after a decision, though the editor had no warning at the time.
 - **A screening with no warning may still be too late for a reviewer.** Under
   `reports_to_other_reviewers: at_once`, it always is for those who are reviewing at the time.
-- **A reviewer's or a recused person's status may be out of date,** and the page doesn't say so. A
-  reviewer who isn't shown a rejection may still read "Under review". A recused person's status goes
-  by just the events that they keep, so it may be gone, or go back from "Rejected" to "Under review".
 - **The proofs are about the `Page` or the refusal,** and not about how it's printed or how long the
   call takes. Each call reads the whole history, so hidden events do add to its time and memory. A
   redaction costs as much as if each report that it applies to had been written with its text.

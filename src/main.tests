@@ -53,7 +53,7 @@ test "a reviewer's view and a recused editor's" with scenarios {
   with_tool(() => {
     expect run_command("crows Ruth") == printed("""
       Reviewer's view, 3 events
-      Under review, last activity 2027-01-07
+      Last activity 2027-01-07
       1. 2027-01-04 Author 1 submitted the paper
          | Tool use in urban crows
       2. 2027-01-06 Ed (editor) invited You
@@ -247,7 +247,7 @@ test "only her recusal as an author closes an author's view" with scenarios {
     write_history("closed", signed_round_with(1, mistaken_invitation + [did(ann, :recusal)]))
     expect run_command("closed Ann") == printed("""
       Author's view (recused), 2 events
-      Under review, last activity 2027-01-04
+      Last activity 2027-01-04
       1. 2027-01-04 You submitted the paper
          | Crows
       2. 2027-01-04 You recused

@@ -128,36 +128,33 @@ test "a revision needs no submission to give a status" {
 
 test "a decision that the policy hides doesn't reach a reviewer's status" {
   hiding = Policy { reviewers_see_decisions: false }
-  expect standing(reviewed + [reject], "Ravi", hiding) == "Under review, last activity 2027-01-04"
-  expect standing(reviewed + [accept, revise], "Ravi", hiding)
-    == "Under review, last activity 2027-01-06"
+  expect standing(reviewed + [reject], "Ravi", hiding) == "Last activity 2027-01-04"
+  expect standing(reviewed + [accept, revise], "Ravi", hiding) == "Last activity 2027-01-06"
 }
 
 test "a reviewer's status takes in a decision only once they've accepted" {
   invited = reviewed + [reject, sent(eve, :invitation, rosa)]
-  expect standing(invited, "Rosa") == "Under review, last activity 2027-01-06"
+  expect standing(invited, "Rosa") == "Last activity 2027-01-06"
   expect standing(invited + [did(rosa, :acceptance)], "Rosa")
     == "Rejected, last activity 2027-01-07"
 }
 
-test "a reviewer who withdraws keeps their status, until a submission or an acceptance" {
+test "a reviewer who withdraws has no status, until they accept again" {
   withdrawn = sent_back + [did(ravi, :decline), revise, reject]
-  expect standing(withdrawn, "Ravi") == "Awaiting revision, last activity 2027-01-06"
-  expect standing(withdrawn + [did(ann, :submission)], "Ravi")
-    == "Under review, last activity 2027-01-09"
+  expect standing(withdrawn, "Ravi") == "Last activity 2027-01-06"
+  expect standing(withdrawn + [did(ann, :submission)], "Ravi") == "Last activity 2027-01-09"
   expect standing(withdrawn + [did(ravi, :acceptance)], "Ravi")
     == "Rejected, last activity 2027-01-09"
 }
 
-test "a recused person's status follows just the events that they keep" {
+test "a recused person has no status, whichever events they keep" {
   later = [revise, did(ed, :decision(:accept))]
   expect standing(sent_back + [did(ravi, :recusal)] + later, "Ravi") == "Last activity 2027-01-06"
-  expect standing(sent_back + [did(ann, :recusal)] + later, "Ann")
-    == "Under review, last activity 2027-01-06"
+  expect standing(sent_back + [did(ann, :recusal)] + later, "Ann") == "Last activity 2027-01-06"
   expect standing(sent_back + [revise, did(eve, :recusal)] + later, "Eve")
-    == "Awaiting revision, last activity 2027-01-07"
+    == "Last activity 2027-01-07"
   expect standing(sent_back + [did(author("Eve"), :revision)] + later, "Eve")
-    == "Under review, last activity 2027-01-06"
+    == "Last activity 2027-01-06"
 }
 
 test "a recused author has no status, rather than a false one" {

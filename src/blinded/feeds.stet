@@ -8,11 +8,12 @@ import ./policies { Access, Policy }
 import ./proofs/swaps { Swap }
 import ./repeats { Reports, are_copies, is_repeat, is_repeated }
 import ./screenings { Screenings, last_screening, screened, screens }
-import ./statuses { Status, next_status, status_after, status_by, status_of }
+import ./statuses { Status, next_status, status_by, status_of }
 import ./viewers { Viewer, kept_after_recusal, kept_events, recuses }
 
-// The status follows these events in the order in which they were recorded, so it can't be worked
-// out from the list. A reviewer who catches up gets an old rejection after the new submission.
+// The status is the whole history's, so it's only for a viewer who may see every submission,
+// revision and decision. Anyone else has none, since theirs would be false or betray a hidden
+// event.
 internal data Seen { events: List<Event>, status: Status? }
 
 internal fn seen_by(history: [Event], policy: Policy, viewer: Viewer) -> Seen {
@@ -20,8 +21,7 @@ internal fn seen_by(history: [Event], policy: Policy, viewer: Viewer) -> Seen {
   claim result.status == visible_status(history, policy, viewer)
 
   if viewer.is_recused {
-    events = kept_after_recusal(history, viewer.party)
-    return Seen { status: status_of(events), events }
+    return Seen { events: kept_after_recusal(history, viewer.party), status: none }
   }
 
   var feed = Feed { is_engaged: viewer.party.role != :reviewer }
@@ -32,7 +32,9 @@ internal fn seen_by(history: [Event], policy: Policy, viewer: Viewer) -> Seen {
     feed.add(history, at, policy, viewer)
   }
 
-  Seen { events: take feed.shown, status: feed.status }
+  sees_decisions = viewer.party.role != :reviewer or policy.reviewers_see_decisions
+  status = if feed.is_engaged and sees_decisions { status_of(history) } else { none }
+  Seen { events: take feed.shown, status }
 }
 
 type Feed {
@@ -44,9 +46,6 @@ type Feed {
   sealed: List<Int> = [],
   screenings: Screenings = Screenings(),
   reports: Reports = Reports(),
-  // The status by the shown events, and what it will be once the waiting ones have joined them.
-  status: Status? = none,
-  caught_up_status: Status? = none,
 }
 
 fn Feed.add(edit self, history: [Event], at: Int, policy: Policy, viewer: Viewer) {
@@ -69,10 +68,7 @@ fn Feed.add(edit self, history: [Event], at: Int, policy: Policy, viewer: Viewer
 
   match policy.access(viewer.party, event) {
     :denied => return
-    :direct => {
-      @shown.push(event)
-      @status = status_after(@status, event.kind)
-    }
+    :direct => @shown.push(event)
     :after_release => @sealed.push(at)
     :when_engaged => {
       if event.kind is :decision(_) { @waiting.append(replace(edit @sealed, [])) }
@@ -80,7 +76,6 @@ fn Feed.add(edit self, history: [Event], at: Int, policy: Policy, viewer: Viewer
     }
   }
 
-  @caught_up_status = status_after(@caught_up_status, event.kind)
   if event.by == viewer.party and event.kind == :acceptance { @is_engaged = true }
   if event.by == viewer.party and event.kind == :decline { @is_engaged = false }
   if @is_engaged { @catch_up(history[..at + 1]) }
@@ -90,14 +85,12 @@ fn Feed.catch_up(edit self, history: [Event]) {
   proved require @screenings.covers(history), every at in @waiting { 0 <= at < history.size }
 
   claim @shown == (old @shown) + all_screened(history, old @waiting) and @waiting.size == 0
-  claim @status == @caught_up_status
 
   for at in @waiting {
     if @screenings.apply(history, at) is some(event) { @shown.push(event) }
   }
 
   @waiting.clear()
-  @status = @caught_up_status
 }
 
 // Whether the viewer may see the event at this position. The guarantees are stated in these terms.
@@ -119,6 +112,14 @@ internal spec fn as_received(history: [Event], at: Int, policy: Policy, viewer: 
     some(i) if history[i].kind == :redaction => Event { ..history[at], text: history[i].text }
     else => history[at]
   }
+}
+
+// Whether the viewer's pages say where the paper stands.
+internal spec fn gets_status(history: [Event], policy: Policy, viewer: Viewer) -> Bool {
+  not viewer.is_recused
+    and if viewer.party.role == :reviewer {
+      policy.reviewers_see_decisions and is_engaged(history, viewer.party)
+    }
 }
 
 // The status by those of the events before `end` that the viewer may see, in their recorded order.

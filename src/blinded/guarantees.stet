@@ -337,8 +337,8 @@ pub proof fn pages_join_up(
   }
 }
 
-// The status follows the events that the viewer may see, in the order in which they were recorded,
-// and the last activity is the greatest of those events' dates.
+// A viewer who gets a status has the one by the events that they may see, in the order in which
+// they were recorded. Everyone's last activity is the greatest of those events' dates.
 pub proof fn a_page_says_where_the_paper_stands(
   history: [Event],
   policy: Policy,
@@ -348,7 +348,8 @@ pub proof fn a_page_says_where_the_paper_stands(
 ) {
   claim if page(history, policy, person, after, size) returns shown
       and Viewer.find(history, person) is some(viewer) {
-    shown.status == status_seen(history, history.size, policy, viewer)
+    status = status_seen(history, history.size, policy, viewer)
+    shown.status == (if gets_status(history, policy, viewer) { status } else { none })
       and (any at, event in history {
         may_see(history, at, policy, viewer) and event.date == shown.last_activity
       })
@@ -358,7 +359,10 @@ pub proof fn a_page_says_where_the_paper_stands(
   }
 
   if Viewer.find(history, person) is some(viewer) {
-    feeds.status_is_exact(history, policy, viewer)
+    if gets_status(history, policy, viewer) {
+      feeds.status_is_exact(history, history.size, policy, viewer)
+    }
+
     feeds.sources_are_exact(history, policy, viewer)
   }
 }

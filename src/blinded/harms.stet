@@ -499,8 +499,7 @@ spec fn is_conflict(event: Event, person: Person, role: Role) -> Bool {
   }
 }
 
-// An author or an editor who isn't recused never gets a stale status: it's that of the whole
-// history.
+// An author or an editor who isn't recused is never left without the whole history's status.
 pub proof fn authors_and_editors_get_the_true_status(
   history: [Event],
   policy: Policy,
@@ -512,10 +511,6 @@ pub proof fn authors_and_editors_get_the_true_status(
       and shown.role != :reviewer
       and not shown.is_recused {
     shown.status == status_by(history)
-  }
-
-  if Viewer.find(history, person) is some(viewer) and viewer.party.role != :reviewer {
-    feeds.status_is_the_true_one(history, policy, viewer.party)
   }
 }
 
@@ -552,8 +547,8 @@ pub proof fn the_heading_tells_no_secret(
     }
   }
 
-  if Viewer.find(history, person) is some(viewer) {
-    feeds.status_is_exact(history, policy, viewer)
+  if Viewer.find(history, person) is some(viewer) and gets_status(history, policy, viewer) {
+    feeds.status_is_exact(history, history.size, policy, viewer)
     feeds.a_verdict_was_seen(history, history.size, policy, viewer)
   }
 }

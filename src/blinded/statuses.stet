@@ -4,7 +4,7 @@ import ./events { Event, Kind }
 pub type Status = under_review | awaiting_revision | accepted | rejected
 
 // The status once an event of this kind has followed.
-internal table status_after(status: Status?, kind: Kind) -> Status? {
+table status_after(status: Status?, kind: Kind) -> Status? {
   _                                  | :submission        => :under_review
   _                                  | :decision(:revise) => :awaiting_revision
   _                                  | :decision(:accept) => :accepted

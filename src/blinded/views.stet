@@ -6,8 +6,8 @@ import time
 import ./entries { Entry, Mention, blind }
 import ./events { Event, Kind, Party, Person, Role }
 import ./feeds {
-  as_received, is_withheld, may_see, screening_of, seen_by, settles_a_report, sources, status_seen,
-  visible, visible_status,
+  as_received, gets_status, is_withheld, may_see, screening_of, seen_by, settles_a_report, sources,
+  status_seen, visible, visible_status,
 }
 import ./markers { Marker }
 import ./policies { Policy }
@@ -23,7 +23,8 @@ pub type PageSize = Int where it >= 1
 pub data Page {
   role: Role,
   is_recused: Bool,
-  // These two go by the viewer's entries, on all pages, so a hidden event moves neither.
+  // These two are the same on all pages, and a hidden event moves neither. There's a status only
+  // if the viewer may see all that it depends on.
   status: Status?,
   last_activity: time.Date,
   entries: List<Entry>,

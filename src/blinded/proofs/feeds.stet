@@ -32,8 +32,6 @@ spec fn Feed.matches(self, history: [Event], policy: Policy, viewer: Viewer) -> 
     and @waiting == places.waiting
     and @sealed == places.sealed
     and @screenings.covers(history)
-    and @status == shown_status(history, policy, viewer.party)
-    and @caught_up_status == caught_up_status(history, policy, viewer.party)
 }
 
 // Once an event is due it stays so, and no later screening counts for it.

@@ -18,7 +18,7 @@ internal proof fn hidden_event_is_ignored(
   if viewer.is_recused {
     kept_ignores(history, at, viewer.party)
   } else {
-    status_ignores(history, at, policy, viewer.party)
+    if gets_status(history, policy, viewer) { status_ignores(history, at) }
     places_ignore(history, at, policy, viewer.party)
     only_shown_are_due(history, policy, viewer)
     delivered_ignores(
