@@ -254,9 +254,13 @@ test "a screening that's late for one report has the warning, and still counts f
   expect reports(later, "Ann") == ["Sound. Ravi", "Too small", "Sound"]
 }
 
-// The person's view, once Rosa has been invited after Ravi's report and these events have followed.
+// The person's view, once these events have followed Ravi's report, before Rosa has any part.
+fn early_view(later: [Event], person: Text, policy: Policy = Policy {}) -> Page {
+  views.page(dated(one_report + later), policy, person)
+}
+
 fn invited_view(later: [Event], person: Text) -> Page {
-  views.page(dated(one_report + [sent(eve, :invitation, rosa)] + later), Policy {}, person)
+  early_view([sent(eve, :invitation, rosa)] + later, person)
 }
 
 test "a redaction that's sent to the wrong reviewer has no text for them" {
@@ -287,4 +291,44 @@ test "a reviewer gets the text of a screening just if it has their report's id" 
 
 test "an id can't forge an entry" {
   expect printed([report(ravi, "r3]\n9. a", "")], "Eve").ends_with("reported [r3]�9. a]")
+}
+
+const rosa_joins: List<Event> = [sent(eve, :invitation, rosa), did(rosa, :acceptance)]
+const open_reports = Policy { reports_to_other_reviewers: :at_once }
+
+// The name of the warning on the last of these events.
+fn last_warning(later: [Event], policy: Policy) -> Text {
+  warning = early_view(later, "Eve", policy).entries.last()?.warning else return "none"
+  warning.name
+}
+
+test "an editor is warned that a screening is too late for the reviewers" {
+  expect display.page_text(early_view(rosa_joins + [withhold], "Eve", open_reports)).contains(
+    "\n7. 2027-01-07 You withheld a report by Ravi (reviewer) [r1]"
+      + " (too late for reviewers who had accepted)\n"
+  )
+  expect early_view(rosa_joins + [withhold], "Rosa", open_reports).entries[3].text == "Sound. Ravi"
+  expect last_warning(rosa_joins + [withhold], Policy {}) == "none"
+}
+
+test "that warning doesn't depend on whether another reviewer has accepted" {
+  late = each(redact, withhold)
+  expect last_warning([late], open_reports) == "too_late_for_reviewers"
+  expect last_warning([late], Policy {}) == "none"
+}
+
+test "the reviewers' moment is the policy's" {
+  later = rosa_joins + [decide, withhold]
+  closed = Policy { reports_to_authors: :hidden }
+  expect last_warning(later, closed) == "too_late_for_reviewers"
+  expect last_warning(later, Policy { ..closed, reviewers_see_decisions: false }) == "none"
+  expect last_warning(later, Policy { ..closed, reports_to_other_reviewers: :hidden }) == "none"
+  expect last_warning([withhold], Policy { ..open_reports, reviewers_see_decisions: false })
+    == "too_late_for_reviewers"
+}
+
+test "the other warnings come first" {
+  policy = each(Policy {}, open_reports)
+  expect last_warning(rosa_joins + [decide, withhold], policy) == "too_late_for_authors"
+  expect last_warning([screening(:withholding, ravi, "r9")], policy) == "no_such_report"
 }
