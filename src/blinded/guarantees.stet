@@ -77,6 +77,36 @@ pub proof fn screening_rewrites_the_past(
   }
 }
 
+// An editor can trust a screening that has no warning. It came in time for every author and every
+// reviewer but the writer, for each report that it applies to.
+pub proof fn a_screening_with_no_warning_is_in_time(
+  history: [Event],
+  at: Int,
+  policy: Policy,
+  editor: Person,
+  after: Marker?,
+  size: PageSize,
+  reader: Viewer,
+) {
+  require 0 <= at < history.size, reader.party.role != :editor, history[at].by != reader.party
+
+  claim if page(history, policy, editor, after, size) returns shown
+      and shown.role == :editor
+      and not shown.is_recused {
+    every entry in shown.entries {
+      i = entry.number - 1
+      if at < i and screens(history[i], history[at]) and entry.warning is none {
+        screening_of(history[..i + 1], at, policy, reader) == i
+      }
+    }
+  }
+
+  feeds.editor_gets_all(history, policy, Viewer {
+    party: Party { role: :editor, person: editor },
+    is_recused: false,
+  })
+}
+
 // A report is screened in one way for all the authors who aren't recused, whenever they were added.
 pub proof fn authors_get_the_same_reports(
   history: [Event],

@@ -5,7 +5,7 @@ import ./entries { Entry, Mention }
 import ./events { Event, Kind, Party, ReportId, Role }
 import ./markers { Marker }
 import ./policies { Policy, Timing }
-import ./samples { day }
+import ./samples { day, editor }
 import ./statuses { Status }
 import ./views { Page, Refusal, page }
 import ./warnings { Warning }
@@ -305,6 +305,24 @@ test "the pages add up to the model's view" (world: World, policy: Policy, size:
     }
 
     expect entries == model_entries(history, policy, sight)
+  }
+}
+
+// Each screening is made a withholding, and the history ends with it. If that has no warning,
+// nobody but a report's writer and the editors has a report that it applies to.
+test "a screening with no warning leaves nobody with the report" (world: World, policy: Policy) {
+  history = world.history(:rising)
+  for at, event in history {
+    if event.kind is not :redaction | :withholding { continue }
+    so_far = history[..at] + [Event { ..event, by: editor("Eve"), kind: :withholding }]
+    if page(so_far, policy, "Eve", size: 999).entries[at].warning is not none { continue }
+
+    texts = so_far.filter(earlier => model_screens(event, earlier)).map(report => report.text)
+    for person in people {
+      shown = page(so_far, policy, person, size: 999) catch _ { continue }
+      expect shown.role == :editor
+        or shown.entries.all(entry => entry.by.name == :you or not texts.has(entry.text))
+    }
   }
 }
 
