@@ -47,7 +47,7 @@
   that decision like any other.
 - Report ids are compared byte for byte, and two reviewers may use the same one.
 - A warning goes by the policy and the earlier events alone, so it's given even if every author has
-  recused. Under `reports_to_authors: hidden`, it's never too late for the authors.
+  recused.
 - A comment to one author, or from one, is hidden from the other authors.
 - A marker isn't tied to a person or a submission. Someone else's counts into your own view, and one
   that's past its end is refused as stale.

@@ -144,6 +144,10 @@ report)`, and JSON leaves out either where there's none.
 |-|-|
 | `no_such_report` | It applies to no report. |
 | `too_late_for_authors` | The authors' moment has passed for a report that it applies to, even if that report was withheld then. |
+| `too_late_for_reviewers` | Neither of those applies, and the other reviewers' moment has passed for such a report, whether or not any has accepted. |
+
+A moment has always passed under `at_once`, and never under `hidden`. Under `after_decision` it
+passes at the next decision, and for reviewers only if `reviewers_see_decisions` is true.
 
 ## What's proved
 These hold for every call of `page`, which never panics or hangs. src/blinded/guarantees.stet and
@@ -221,9 +225,7 @@ an author, a reviewer or an editor by their first role, and keeps it whatever th
 - **A change of policy can undo a screening.** Whether one came in time is judged by the policy that
   you pass now. A change to `at_once` shows screened reports, as written, to the authors or to the
   reviewers who had accepted. A change from `hidden` to `after_decision` does the same for reports
-  that were screened only after a decision, though the editor had no warning at the time.
-- **A screening with no warning may still be too late for a reviewer.** Under
-  `reports_to_other_reviewers: at_once`, it always is for those who are reviewing at the time.
+  that were screened only after a decision, though the editor may have had no warning at the time.
 - **The proofs are about the `Page` or the refusal,** and not about how it's printed or how long the
   call takes. Each call reads the whole history, so hidden events do add to its time and memory. A
   redaction costs as much as if each report that it applies to had been written with its text.

@@ -63,8 +63,9 @@ table status_text(status: Status) -> Str {
 }
 
 table warning_text(warning: Warning) -> Str {
-  :no_such_report       => "no such report"
-  :too_late_for_authors => "too late for the authors"
+  :no_such_report         => "no such report"
+  :too_late_for_authors   => "too late for the authors"
+  :too_late_for_reviewers => "too late for reviewers who had accepted"
 }
 
 table title(role: Role) -> Str {

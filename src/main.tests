@@ -140,6 +140,13 @@ test "an entry's JSON has an id and a warning only where there is one" with scen
   })
 }
 
+test "JSON names the warning that a screening is too late for the reviewers" with scenarios {
+  with_tool(() => {
+    write_history("open", reported + [redact], Policy { reports_to_other_reviewers: :at_once })
+    expect run_command("open Eve --json").stdout.contains(`"warning":"too_late_for_reviewers"`)
+  })
+}
+
 test "an author follows the search for reviewers, and reads none of their names" with scenarios {
   policy = Policy { invitations_to_authors: each(:at_once, :after_decision) }
   with_tool(() => {

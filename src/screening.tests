@@ -245,7 +245,8 @@ test "an editor is warned once the authors' moment has passed, even for a withhe
 
 test "the authors' moment is the policy's" {
   expect warnings_of([redact], Policy { reports_to_authors: :at_once }) == [:too_late_for_authors]
-  expect warnings_of([decide, redact], Policy { reports_to_authors: :hidden }) == [none, none]
+  expect warnings_of([decide, redact], Policy { reports_to_authors: :hidden })
+    == [none, :too_late_for_reviewers]
 }
 
 test "a screening that's late for one report has the warning, and still counts for another" {

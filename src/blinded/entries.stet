@@ -93,7 +93,7 @@ internal fn blind(visible: [Event], policy: Policy, viewer: Viewer) -> List<Entr
       cast.people(role) == strangers(visible[..at], role, policy, viewer)
     }
 
-    invariant if gets_ids { ledger.covers(visible[..at], policy) }
+    invariant if gets_ids { ledger.covers(visible[..at]) }
 
     proof {
       if gets_ids {
@@ -112,11 +112,11 @@ internal fn blind(visible: [Event], policy: Policy, viewer: Viewer) -> List<Entr
       to,
       text: if has_text { event.text } else { "" },
       report_id: if gets_ids { event.report_id } else { none },
-      warning: if gets_ids { ledger.warning(event) } else { none },
+      warning: if gets_ids { ledger.warning(event, policy) } else { none },
     })
 
     own.add(event, viewer.party)
-    if gets_ids { ledger.add(visible, at, policy) }
+    if gets_ids { ledger.add(visible, at) }
   }
 
   entries

@@ -196,7 +196,13 @@ fn model_warning(history: [Event], policy: Policy, at: Int) -> Warning? {
 
   an_author = Party { role: :author, person: "any author" }
   is_late = reports.any(i => model_time(history[..at], policy, an_author, i) is not none)
-  if is_late { :too_late_for_authors } else { none }
+  if is_late { return :too_late_for_authors }
+
+  // The moment is that of a reviewer who accepted before anything else happened.
+  a_reviewer = Party { role: :reviewer, person: "any reviewer" }
+  joined = [Event { date: day, kind: :acceptance, by: a_reviewer }] + history[..at]
+  is_out = reports.any(i => model_time(joined, policy, a_reviewer, i + 1) is not none)
+  if is_out { :too_late_for_reviewers } else { none }
 }
 
 fn model_entries(history: [Event], policy: Policy, sight: Sight) -> List<Entry> {

@@ -1,46 +1,52 @@
 // Tells an editor when a redaction or withholding may not do what they meant. It's only advice: an
 // error here would make an event's validity depend on others, which may be hidden.
 import ./events { Event, is_screening }
-import ./policies { Policy }
+import ./policies { Policy, Timing }
 import ./screenings { ReportKey, report_key, screens }
 
-pub type Warning = no_such_report | too_late_for_authors
+pub type Warning = no_such_report | too_late_for_authors | too_late_for_reviewers
 
 // What the events so far say about reports.
 internal type Ledger {
   // Of the reports with one key, the first is the first to go out, so only its position matters.
   first: Map<ReportKey, Int>,
-  // The authors' moment has passed for the reports before this position.
-  released_until: Int,
+  // A decision has followed the reports before this position.
+  decided_until: Int,
 }
 
 internal fn Ledger.new() -> Ledger {
-  claim every policy: Policy { result.covers([], policy) }
+  claim result.covers([])
 
-  Ledger { first: Map(), released_until: 0 }
+  Ledger { first: Map(), decided_until: 0 }
 }
 
-internal fn Ledger.add(edit self, history: [Event], at: Int, policy: Policy) {
-  proved require 0 <= at < history.size, @covers(history[..at], policy)
+internal fn Ledger.add(edit self, history: [Event], at: Int) {
+  proved require 0 <= at < history.size, @covers(history[..at])
 
-  claim @covers(history[..at + 1], policy)
+  claim @covers(history[..at + 1])
 
   event = history[at]
   if event.kind == :report and report_key(event) is some(key) and not @first.has(key) {
     @first.put(key, at)
   }
 
-  match policy.reports_to_authors {
-    :hidden => {}
-    :after_decision => if event.kind is :decision(_) { @released_until = at }
-    :at_once => @released_until = at + 1
-  }
+  if event.kind is :decision(_) { @decided_until = at }
 }
 
-internal fn Ledger.warning(self, event: Event) -> Warning? {
+internal fn Ledger.warning(self, event: Event, policy: Policy) -> Warning? {
   if not is_screening(event.kind) { return none }
   first = @first.get(try report_key(event)) else return :no_such_report
-  if first < @released_until { :too_late_for_authors } else { none }
+  is_decided = first < @decided_until
+  if has_come(policy.reports_to_authors, is_decided) { return :too_late_for_authors }
+
+  reviewers_know = is_decided and policy.reviewers_see_decisions
+  if has_come(policy.reports_to_other_reviewers, reviewers_know) { return :too_late_for_reviewers }
+  none
+}
+
+// Whether it's past the moment for a report to go out.
+fn has_come(moment: Timing, is_decided: Bool) -> Bool {
+  moment == :at_once or (moment == :after_decision and is_decided)
 }
 
 // The warning for an event that follows these. The code mustn't share any of it.
@@ -48,22 +54,39 @@ internal spec fn warning_for(event: Event, earlier: [Event], policy: Policy) -> 
   if event.kind is not :redaction | :withholding { return none }
   if every report in earlier { not screens(event, report) } { return :no_such_report }
 
-  is_late = any at, report in earlier {
+  misses_authors = any at, report in earlier {
     screens(event, report) and is_past_for_authors(earlier, at, policy)
   }
 
-  if is_late { :too_late_for_authors } else { none }
+  misses_reviewers = any at, report in earlier {
+    screens(event, report) and is_past_for_reviewers(earlier, at, policy)
+  }
+
+  if misses_authors { return :too_late_for_authors }
+  if misses_reviewers { :too_late_for_reviewers } else { none }
 }
 
 spec fn is_past_for_authors(history: [Event], at: Int, policy: Policy) -> Bool {
   match policy.reports_to_authors {
     :hidden => false
-    :after_decision => any i, later in history { i > at and later.kind is :decision(_) }
+    :after_decision => is_followed_by_decision(history, at)
     :at_once => true
   }
 }
 
-internal spec fn Ledger.covers(self, history: [Event], policy: Policy) -> Bool {
+spec fn is_past_for_reviewers(history: [Event], at: Int, policy: Policy) -> Bool {
+  match policy.reports_to_other_reviewers {
+    :hidden => false
+    :after_decision => policy.reviewers_see_decisions and is_followed_by_decision(history, at)
+    :at_once => true
+  }
+}
+
+spec fn is_followed_by_decision(history: [Event], at: Int) -> Bool {
+  any i, later in history { i > at and later.kind is :decision(_) }
+}
+
+internal spec fn Ledger.covers(self, history: [Event]) -> Bool {
   is_sound = every key, at in @first {
     0 <= at < history.size and history[at].kind == :report and report_key(history[at]) == key
   }
@@ -74,16 +97,13 @@ internal spec fn Ledger.covers(self, history: [Event], policy: Policy) -> Bool {
     }
   }
 
-  is_sound and is_complete and match policy.reports_to_authors {
-    :hidden => @released_until == 0
-    :after_decision =>
-      @released_until == (history.find_last_where(event => event.kind is :decision(_)) else 0)
-    :at_once => @released_until == history.size
-  }
+  is_sound
+    and is_complete
+    and @decided_until == (history.find_last_where(event => event.kind is :decision(_)) else 0)
 }
 
 internal proof fn warning_is_exact(ledger: Ledger, event: Event, earlier: [Event], policy: Policy) {
-  require ledger.covers(earlier, policy)
+  require ledger.covers(earlier)
 
-  claim ledger.warning(event) == warning_for(event, earlier, policy)
+  claim ledger.warning(event, policy) == warning_for(event, earlier, policy)
 }
