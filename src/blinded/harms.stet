@@ -351,6 +351,36 @@ pub proof fn a_reviewer_has_to_accept(
   }
 }
 
+// A reviewer who has said no can't tell that there's been another submission, until they're asked
+// again or accept. One of their own would recuse them.
+pub proof fn a_decline_keeps_the_next_paper_away(
+  history: [Event],
+  declined_at: Int,
+  at: Int,
+  purged: [Event],
+  policy: Policy,
+  person: Person,
+  after: Marker?,
+  size: PageSize,
+) {
+  spec reviewer = Party { role: :reviewer, person }
+
+  require 0 <= declined_at < at < history.size, purged == history.without(at)
+  require history[declined_at].kind == :decline, history[declined_at].by == reviewer
+  require history[at].kind == :submission, history[at].by.person != person
+  require every i in declined_at..history.size {
+    not (history[i].kind is :invitation | :acceptance and history[i].involves(reviewer))
+  }
+
+  claim if page(history, policy, person) returns first and first.role == :reviewer {
+    answer(history, policy, person, after, size) == answer(purged, policy, person, after, size)
+  }
+
+  if Viewer.find(history, person) is some(viewer) and not may_see(history, at, policy, viewer) {
+    hidden_events_leave_no_trace(history, at, purged, policy, person, after, size)
+  }
+}
+
 // Under `editors_are_named: false`, only the editors are told who an editor is.
 pub proof fn unnamed_editors_stay_unnamed(
   history: [Event],

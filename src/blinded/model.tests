@@ -123,8 +123,15 @@ fn model_event(history: [Event], sight: Sight, at: Int) -> Event {
 // position of the event that reveals it, whether it was held back, and the position of its release.
 fn model_time(history: [Event], policy: Policy, me: Party, at: Int) -> (Int, Bool, Int)? {
   event = history[at]
-  if me.role == :editor or parties(event).has(me) or event.kind == :submission {
-    return (at, false, at)
+  if me.role == :editor or parties(event).has(me) { return (at, false, at) }
+  if event.kind == :submission {
+    last = history[..at].last_where(
+      e => e.kind is :invitation | :acceptance | :decline and parties(e).has(me)
+    )
+    if last?.kind != :decline { return (at, false, at) }
+    wait =
+      try history[at..].find_where(e => e.kind is :invitation | :acceptance and parties(e).has(me))
+    return (at + wait, true, at)
   }
 
   redated = history[..at].map(earlier => Event { ..earlier, date: event.date })
@@ -259,6 +266,7 @@ data World { early: List<Step>, seed: u64, busy_steps: BusySteps, late: List<Ste
 type BusySteps = Int where 0 <= it <= 50
 
 const busy_kinds: List<Kind> = [
+  :submission,
   :invitation,
   :acceptance,
   :acceptance,
