@@ -32,7 +32,8 @@
     greatest date of any event that I may see.
 15. As an author or a reviewer, I get exactly what I'd get had someone else's repeat never been
     recorded.
-16. Nothing that a reviewer gets depends on the text of a screening that applies to no report.
+16. Nothing that a reviewer gets depends on the text of a screening that applies to no report, or on
+    a submission that's still held from them.
 
 ## Other rules
 - Events aren't checked against each other, so a report with no invitation, or dates out of order,
@@ -48,6 +49,8 @@
 - Report ids are compared byte for byte, and two reviewers may use the same one.
 - A warning goes by the policy and the earlier events alone, so it's given even if every author has
   recused.
+- When a reviewer catches up, a report that was held for a decision comes just before that decision.
+  So it follows any held submission or revision that was recorded between the two.
 - A comment to one author, or from one, is hidden from the other authors.
 - A marker isn't tied to a person or a submission. Someone else's counts into your own view, and one
   that's past its end is refused as stale.

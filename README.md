@@ -74,7 +74,7 @@ sees those that are `by` or `to` them in that role. For the rest:
 
 | Kind | `by`, `to` | Authors | Reviewers |
 |-|-|-|-|
-| `submission` | author | yes | yes |
+| `submission` | author | yes | yes, unless they've declined† |
 | `revision` | author | yes | yes* |
 | `coauthor` | author, author | yes | no |
 | `assignment` | editor, editor | no | no |
@@ -87,8 +87,12 @@ sees those that are `by` or `to` them in that role. For the rest:
 | `recusal` | the person who steps aside | no | no |
 
 \* Only once they've accepted, when they catch up. After a `decline` they keep what they had, and get
-no more of these unless they accept again. A later `submission` still reaches them. An `acceptance`
-needs no invitation, so your software decides which to record.
+no more of these unless they accept again. An `acceptance` needs no invitation, so your software
+decides which to record.
+
+† A submission that's recorded after their `decline`, with no invitation or acceptance in between, is
+held until the next of those. It joins their view straight after that invitation, or in its recorded
+place among the events that they catch up with.
 
 The policy's three timings are each `hidden`, `at_once` or `after_decision`, which means with the next
 decision that the viewer sees. By default invitations are hidden, reports come after a decision,

@@ -142,7 +142,7 @@ test "a reviewer's status takes in a decision only once they've accepted" {
 test "a reviewer who withdraws has no status, until they accept again" {
   withdrawn = sent_back + [did(ravi, :decline), revise, reject]
   expect standing(withdrawn, "Ravi") == "Last activity 2027-01-06"
-  expect standing(withdrawn + [did(ann, :submission)], "Ravi") == "Last activity 2027-01-09"
+  expect standing(withdrawn + [did(ann, :submission)], "Ravi") == "Last activity 2027-01-06"
   expect standing(withdrawn + [did(ravi, :acceptance)], "Ravi")
     == "Rejected, last activity 2027-01-09"
 }

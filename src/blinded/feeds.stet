@@ -39,9 +39,13 @@ internal fn seen_by(history: [Event], policy: Policy, viewer: Viewer) -> Seen {
 
 type Feed {
   is_engaged: Bool,
+  // From a decline until the next invitation or acceptance, submissions wait as well.
+  has_declined: Bool = false,
   shown: List<Event> = [],
   // The events at these positions are held until the viewer is engaged.
   waiting: List<Int> = [],
+  // This many at the start of `waiting` aren't submissions, so no invitation has to look at them.
+  searched: Int = 0,
   // These are held until a decision, and then wait along with it.
   sealed: List<Int> = [],
   screenings: Screenings = Screenings(),
@@ -68,6 +72,7 @@ fn Feed.add(edit self, history: [Event], at: Int, policy: Policy, viewer: Viewer
 
   match policy.access(viewer.party, event) {
     :denied => return
+    :direct if event.kind == :submission and @has_declined => @waiting.push(at)
     :direct => @shown.push(event)
     :after_release => @sealed.push(at)
     :when_engaged => {
@@ -76,9 +81,26 @@ fn Feed.add(edit self, history: [Event], at: Int, policy: Policy, viewer: Viewer
     }
   }
 
-  if event.by == viewer.party and event.kind == :acceptance { @is_engaged = true }
-  if event.by == viewer.party and event.kind == :decline { @is_engaged = false }
+  if event.to == viewer.party and event.kind == :invitation {
+    @has_declined = false
+    @send_submissions(history[..at + 1])
+  }
+
+  if event.by == viewer.party and event.kind is :acceptance | :decline {
+    @is_engaged = event.kind == :acceptance
+    @has_declined = event.kind == :decline
+  }
+
   if @is_engaged { @catch_up(history[..at + 1]) }
+}
+
+// Someone who is invited needs the paper in order to answer. The other events go on waiting.
+fn Feed.send_submissions(edit self, history: [Event]) {
+  for at in @waiting.split_off(@searched) {
+    if history[at].kind == :submission { @shown.push(history[at]) } else { @waiting.push(at) }
+  }
+
+  @searched = @waiting.size
 }
 
 fn Feed.catch_up(edit self, history: [Event]) {
@@ -91,6 +113,7 @@ fn Feed.catch_up(edit self, history: [Event]) {
   }
 
   @waiting.clear()
+  @searched = 0
 }
 
 // Whether the viewer may see the event at this position. The guarantees are stated in these terms.
@@ -186,19 +209,35 @@ internal spec fn is_due(history: [Event], at: Int, policy: Policy, viewer: Viewe
     :denied => false
     :direct => true
     :when_engaged => is_engaged_since(history, at, party)
+      or (history[at].kind == :submission
+        and any i in at + 1..history.size { invites(history[i], party) })
     :after_release => any i in at + 1..history.size {
       releases(history[i], policy, party) and is_engaged_since(history, i, party)
     }
   }
 }
 
-// Only editors and its writer get a repeat.
+// The policy's access, less what the earlier events rule out. Only editors and its writer get a
+// repeat, and a submission is held from a reviewer who has declined.
 spec fn access_at(history: [Event], at: Int, policy: Policy, viewer: Party) -> Access {
   require 0 <= at < history.size
 
   event = history[at]
   if is_repeat(history, at) and viewer.role != :editor and event.by != viewer { return :denied }
+  if event.kind == :submission and has_declined(history[..at], viewer) { return :when_engaged }
   policy.access(viewer, event)
+}
+
+// Whether the viewer has declined, with no invitation or acceptance since.
+spec fn has_declined(history: [Event], viewer: Party) -> Bool {
+  last = history.last() else return false
+  if last.by == viewer and last.kind == :decline { return true }
+  if invites(last, viewer) or (last.by == viewer and last.kind == :acceptance) { return false }
+  has_declined(history[..history.size - 1], viewer)
+}
+
+spec fn invites(event: Event, viewer: Party) -> Bool {
+  event.kind == :invitation and event.to == viewer
 }
 
 spec fn releases(event: Event, policy: Policy, viewer: Party) -> Bool {

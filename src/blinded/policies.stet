@@ -28,7 +28,8 @@ internal type Access =
   | when_engaged   // as soon as the viewer is engaged
   | after_release  // as soon as the viewer is shown a later decision
 
-// This looks at one event alone, so that no hidden event can affect another's access.
+// This looks at one event alone, so that no hidden event can affect another's access. The feed
+// then keeps back repeats, and submissions from a reviewer who has declined.
 internal fn Policy.access(self, viewer: Party, event: Event) -> Access {
   spec is_bystander = viewer.role != :editor and event.by != viewer and event.to != viewer
 
