@@ -9,6 +9,7 @@ import ./events { Event, Kind, Party, Person, ReportId, Role, is_screening }
 import ./policies { Policy }
 import ./proofs/letters { is_closed_letter, read_alike }
 import ./proofs/swaps { Swap }
+import ./screenings { is_stray }
 import ./viewers { Viewer }
 import ./warnings { Ledger, Warning, warning_for }
 
@@ -93,8 +94,10 @@ internal fn blind(visible: [Event], policy: Policy, viewer: Viewer) -> List<Entr
       cast.people(role) == strangers(visible[..at], role, policy, viewer)
     }
 
+    invariant own.covers(visible[..at], viewer.party)
     invariant if gets_ids { ledger.covers(visible[..at]) }
 
+    proof a_miss_is_exact(own, visible, at, viewer.party)
     proof {
       if gets_ids {
         warnings.warning_is_exact(ledger, event, visible[..at], policy)

@@ -1,13 +1,13 @@
 // Picks the events that a viewer may see, in the order in which they became visible. An event that
 // was held back joins the end when it's released, so nothing that was shown before it moves. A
 // report is screened as it joins, so no later redaction or withholding can change it.
-part proofs/feeds, proofs/sources, proofs/statuses, proofs/twins, proofs/removals
+part proofs/feeds, proofs/sources, proofs/statuses, proofs/strays, proofs/twins, proofs/removals
 
 import ./events { Event, Party }
 import ./policies { Access, Policy }
 import ./proofs/swaps { Swap }
 import ./repeats { Reports, are_copies, is_repeat, is_repeated }
-import ./screenings { Screenings, last_screening, screened, screens }
+import ./screenings { Screenings, is_stray, last_screening, screened, screens }
 import ./statuses { Status, next_status, status_by, status_of }
 import ./viewers { Viewer, kept_after_recusal, kept_events, recuses }
 
@@ -61,6 +61,7 @@ fn Feed.add(edit self, history: [Event], at: Int, policy: Policy, viewer: Viewer
   claim @matches(history[..at + 1], policy, viewer)
 
   proof visible_takes_a_step(history[..at + 1], policy, viewer)
+  proof waiting_is_sorted_out(history[..at], history[..at + 1], policy, viewer)
   event = history[at]
   @screenings.add(history, at)
 
@@ -96,7 +97,19 @@ fn Feed.add(edit self, history: [Event], at: Int, policy: Policy, viewer: Viewer
 
 // Someone who is invited needs the paper in order to answer. The other events go on waiting.
 fn Feed.send_submissions(edit self, history: [Event]) {
-  for at in @waiting.split_off(@searched) {
+  proved require every at in @waiting { 0 <= at < history.size }
+  proved require has_no_submission(history, @waiting, @searched)
+
+  spec held = old @waiting
+  spec sent = old @shown
+  claim @shown == sent + all_screened(history, submissions_in(history, held))
+  claim @waiting == others_in(history, held) and has_no_submission(history, @waiting, @searched)
+
+  proof nothing_to_send(history, held[..@searched])
+  for i, at in @waiting.split_off(@searched) {
+    invariant @shown == sent + all_screened(history, submissions_in(history, held[..@searched + i]))
+    invariant @waiting == others_in(history, held[..@searched + i])
+
     if history[at].kind == :submission { @shown.push(history[at]) } else { @waiting.push(at) }
   }
 
@@ -107,6 +120,7 @@ fn Feed.catch_up(edit self, history: [Event]) {
   proved require @screenings.covers(history), every at in @waiting { 0 <= at < history.size }
 
   claim @shown == (old @shown) + all_screened(history, old @waiting) and @waiting.size == 0
+  claim @searched == 0
 
   for at in @waiting {
     if @screenings.apply(history, at) is some(event) { @shown.push(event) }

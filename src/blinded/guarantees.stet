@@ -209,6 +209,7 @@ pub proof fn only_permitted_events_are_shown(
 
   if Viewer.find(history, person) is some(viewer) {
     feeds.sources_are_exact(history, policy, viewer)
+    feeds.strays_are_exact(history, policy, viewer)
   }
 }
 
@@ -265,6 +266,7 @@ pub proof fn permitted_events_are_shown_once(
 
   if Viewer.find(history, person) is some(viewer) {
     feeds.sources_are_exact(history, policy, viewer)
+    feeds.strays_are_exact(history, policy, viewer)
     feeds.sources_are_the_permitted(history, policy, viewer)
   }
 }

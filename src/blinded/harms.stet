@@ -85,8 +85,10 @@ pub proof fn no_report_is_read_early(
     answer(purged, policy, person, after, size) == :shown(shown)
   }
 
-  if Viewer.find(history, person) is some(viewer) and not may_see(history, at, policy, viewer) {
-    hidden_events_leave_no_trace(history, at, purged, policy, person, after, size)
+  prove Viewer.find(history, person) == Viewer.find(purged, person)
+
+  if Viewer.find(history, person) is some(viewer) and holds_reports(policy, viewer.party.role) {
+    feeds.held_report_is_ignored(history, at, policy, viewer)
   }
 }
 
@@ -348,6 +350,13 @@ pub proof fn a_reviewer_has_to_accept(
   if Viewer.find(history, person) is some(viewer) {
     feeds.sources_are_exact(history, policy, viewer)
     if viewer.party.role == :reviewer { feeds.never_engaged(history, viewer.party) }
+
+    // With this step, the proof needs no long search.
+    prove if viewer.party.role == :reviewer and not viewer.is_recused {
+      every event in visible(history, policy, viewer) {
+        event.involves(viewer.party) or event.kind == :submission
+      }
+    }
   }
 }
 
@@ -376,7 +385,9 @@ pub proof fn a_decline_keeps_the_next_paper_away(
     answer(history, policy, person, after, size) == answer(purged, policy, person, after, size)
   }
 
-  if Viewer.find(history, person) is some(viewer) and not may_see(history, at, policy, viewer) {
+  feeds.stays_declined(history[..at], declined_at, reviewer)
+  feeds.stays_declined(history, declined_at, reviewer)
+  if Viewer.find(history, person) is some(viewer) and viewer.party.role == :reviewer {
     hidden_events_leave_no_trace(history, at, purged, policy, person, after, size)
   }
 }

@@ -12,7 +12,9 @@ internal spec fn is_entry_for(
 
   event = events[at]
   so_far = events[..at + 1]
-  text = if is_closed_letter(event.kind, viewer.party.role, policy) { "" } else { event.text }
+  is_closed =
+    is_closed_letter(event.kind, viewer.party.role, policy) or is_stray(events, at, viewer.party)
+  text = if is_closed { "" } else { event.text }
   is_copy = entry.date == event.date and entry.kind == event.kind and entry.text == text
   by_fits = is_mention_of(
     entry.by,
@@ -80,6 +82,20 @@ spec fn Cast.people(self, role: Role) -> [Text] {
   }
 }
 
+spec fn OwnReports.covers(self, events: [Event], viewer: Party) -> Bool {
+  every id: ReportId {
+    @ids.has(id) == any event in events {
+      event.kind == :report and event.by == viewer and event.report_id == id
+    }
+  }
+}
+
+proof fn a_miss_is_exact(own: OwnReports, events: [Event], at: Int, viewer: Party) {
+  require 0 <= at < events.size, own.covers(events[..at], viewer)
+
+  claim own.are_missed_by(events[at], viewer) == is_stray(events, at, viewer)
+}
+
 // A recused viewer knows no names, whatever the policy.
 internal proof fn recused_ignore_policy(
   events: [Event],
@@ -109,7 +125,7 @@ internal proof fn blind_ignores_letters(
   policy: Policy,
   viewer: Viewer,
 ) {
-  require read_alike(events, reworded, viewer.party.role, policy)
+  require read_alike(events, reworded, viewer.party, policy)
   require viewer.party.role != :editor or viewer.is_recused
 
   claim blind(events, policy, viewer) == blind(reworded, policy, viewer)
@@ -156,6 +172,8 @@ proof fn entry_ignores_swap(
   require is_entry_for(other, swap.events(events), at, policy, viewer)
 
   claim real == other
+
+  prove is_stray(events, at, viewer.party) == is_stray(swap.events(events), at, viewer.party)
 
   so_far = events[..at + 1]
   prove swap.events(events)[..at + 1] == swap.events(so_far)

@@ -28,10 +28,51 @@ spec fn all_screened(history: [Event], places: [Int]) -> [Event] {
 spec fn Feed.matches(self, history: [Event], policy: Policy, viewer: Viewer) -> Bool {
   places = places_after(history, policy, viewer.party)
   @is_engaged == is_engaged(history, viewer.party)
+    and @has_declined == has_declined(history, viewer.party)
     and @shown == visible(history, policy, viewer)
     and @waiting == places.waiting
+    and has_no_submission(history, @waiting, @searched)
     and @sealed == places.sealed
     and @screenings.covers(history)
+    and (viewer.party.role == :editor or @reports.covers(history))
+}
+
+spec fn is_submission(history: [Event], at: Int) -> Bool {
+  0 <= at < history.size and history[at].kind == :submission
+}
+
+spec fn has_no_submission(history: [Event], places: [Int], end: Int) -> Bool {
+  0 <= end <= places.size and every i in 0..end { not is_submission(history, places[i]) }
+}
+
+spec fn submissions_in(history: [Event], places: [Int]) -> [Int] {
+  places.filter(at => is_submission(history, at))
+}
+
+spec fn others_in(history: [Event], places: [Int]) -> [Int] {
+  places.filter(at => not is_submission(history, at))
+}
+
+proof fn nothing_to_send(history: [Event], places: [Int]) {
+  require every at in places { not is_submission(history, at) }
+
+  claim submissions_in(history, places).size == 0 and others_in(history, places) == places
+}
+
+proof fn waiting_is_sorted_out(earlier: [Event], history: [Event], policy: Policy, viewer: Viewer) {
+  require earlier.is_prefix_of(history)
+
+  spec places = places_after(earlier, policy, viewer.party)
+  claim places.submissions == submissions_in(history, places.waiting)
+  claim places.others == others_in(history, places.waiting)
+  claim every at in places.sealed { not is_submission(history, at) }
+
+  if earlier.size > 0 {
+    waiting_is_sorted_out(earlier[..earlier.size - 1], history, policy, viewer)
+    before = places_after(earlier[..earlier.size - 1], policy, viewer.party)
+    nothing_to_send(history, before.sealed)
+    nothing_to_send(history, before.others)
+  }
 }
 
 // Once an event is due it stays so, and no later screening counts for it.
@@ -104,15 +145,17 @@ proof fn delivered_is_screened(
   }
 }
 
-// The last event adds itself if it's direct, and then whatever an engaged viewer was waiting for.
+// The last event adds itself if it's direct, and then whatever an engaged viewer was waiting for,
+// or just the submissions if it's an invitation.
 proof fn visible_takes_a_step(history: [Event], policy: Policy, viewer: Viewer) {
   require history.size > 0, not viewer.is_recused
 
   spec at = history.size - 1
   spec before = places_after(history[..at], policy, viewer.party)
-  spec is_direct = policy.access(viewer.party, history[at]) == :direct
-  spec waiting = waiting_with(before, history[at], at, policy, viewer.party)
-  spec joining = if is_engaged(history, viewer.party) { waiting } else { [] }
+  spec is_direct = access_at(history, at, policy, viewer.party) == :direct
+  spec waiting = before.waiting + newly_waiting(history, before.sealed, policy, viewer.party)
+  spec papers = if invites(history[at], viewer.party) { before.submissions } else { [] }
+  spec joining = if is_engaged(history, viewer.party) { waiting } else { papers }
   spec own = if is_direct { [history[at]] } else { [] }
   claim visible(history, policy, viewer)
     == visible(history[..at], policy, viewer) + own + all_screened(history, joining)
@@ -146,6 +189,30 @@ internal proof fn never_engaged(history: [Event], viewer: Party) {
   if history.size > 0 { never_engaged(history[..history.size - 1], viewer) }
 }
 
+internal proof fn stays_declined(history: [Event], declined_at: Int, viewer: Party) {
+  require 0 <= declined_at < history.size
+  require history[declined_at].kind == :decline, history[declined_at].by == viewer
+  require every i in declined_at..history.size {
+    not (history[i].kind is :invitation | :acceptance and history[i].involves(viewer))
+  }
+
+  claim has_declined(history, viewer) and not is_engaged(history, viewer)
+  claim every at in declined_at..history.size { not is_engaged_since(history, at, viewer) }
+
+  if declined_at < history.size - 1 {
+    stays_declined(history[..history.size - 1], declined_at, viewer)
+  }
+}
+
+// Authors and editors never hold up their own view.
+internal proof fn only_reviewers_decline(history: [Event], viewer: Party) {
+  require viewer.role != :reviewer
+
+  claim is_engaged(history, viewer) and not has_declined(history, viewer)
+
+  if history.size > 0 { only_reviewers_decline(history[..history.size - 1], viewer) }
+}
+
 internal proof fn editor_gets_all(history: [Event], policy: Policy, viewer: Viewer) {
   require viewer.party.role == :editor, not viewer.is_recused
 
@@ -154,6 +221,7 @@ internal proof fn editor_gets_all(history: [Event], policy: Policy, viewer: View
 
   if history.size > 0 {
     editor_gets_all(history[..history.size - 1], policy, viewer)
+    only_reviewers_decline(history[..history.size - 1], viewer.party)
     visible_takes_a_step(history, policy, viewer)
   }
 }

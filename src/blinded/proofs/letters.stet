@@ -1,7 +1,8 @@
 // A letter is an invitation or a reply to one. These terms state that its text leaves no trace in
 // an author's view.
-import ../events { Event, Kind, Role }
+import ../events { Event, Kind, Party, Role }
 import ../policies { Policy }
+import ../screenings { is_stray }
 
 pub spec fn is_letter(kind: Kind) -> Bool { kind is :invitation | :acceptance | :decline }
 
@@ -19,10 +20,12 @@ pub spec fn differ_only_in_letters(one: [Event], other: [Event]) -> Bool {
   }
 }
 
-// Whether they're the same apart from ids, and from texts that are closed to this role.
-pub spec fn read_alike(one: [Event], other: [Event], role: Role, policy: Policy) -> Bool {
+// Whether they're the same apart from ids, and from texts that are closed to this viewer.
+pub spec fn read_alike(one: [Event], other: [Event], viewer: Party, policy: Policy) -> Bool {
   are_twins(one, other) and every at, event in one {
-    event.text == other[at].text or is_closed_letter(event.kind, role, policy)
+    is_closed = is_closed_letter(event.kind, viewer.role, policy) or is_stray(one, at, viewer)
+    is_stray(one, at, viewer) == is_stray(other, at, viewer)
+      and (is_closed or event.text == other[at].text)
   }
 }
 

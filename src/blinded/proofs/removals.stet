@@ -10,6 +10,7 @@ internal proof fn hidden_event_is_ignored(
 ) {
   require 0 <= at < history.size, not may_see(history, at, policy, viewer)
   require not settles_a_report(history, at, policy, viewer)
+  require viewer.is_recused or not is_repeated(history, at)
 
   claim visible(history, policy, viewer) == visible(history.without(at), policy, viewer)
   claim visible_status(history, policy, viewer)
@@ -31,6 +32,34 @@ internal proof fn hidden_event_is_ignored(
   }
 }
 
+// While no decision follows it, a held report can go even if it's repeated. Its next copy then
+// takes its place, and is held as well.
+internal proof fn held_report_is_ignored(
+  history: [Event],
+  at: Int,
+  policy: Policy,
+  viewer: Viewer,
+) {
+  require 0 <= at < history.size, history[at].kind == :report
+  require policy.access(viewer.party, history[at]) is :denied | :after_release
+  require every i in at + 1..history.size { history[i].kind is not :decision(_) }
+  decreases history.size
+
+  claim visible(history, policy, viewer) == visible(history.without(at), policy, viewer)
+  claim visible_status(history, policy, viewer)
+    == visible_status(history.without(at), policy, viewer)
+
+  if history.find_last_where(event => are_copies(history[at], event)) is some(last) and last > at {
+    prove is_repeat(history, last)
+    hidden_event_is_ignored(history, last, policy, viewer)
+    held_report_is_ignored(history.without(last), at, policy, viewer)
+    held_report_is_ignored(history.without(at), last - 1, policy, viewer)
+    prove history.without(last).without(at) == history.without(at).without(last - 1)
+  } else {
+    hidden_event_is_ignored(history, at, policy, viewer)
+  }
+}
+
 proof fn kept_ignores(history: [Event], at: Int, party: Party) {
   require 0 <= at < history.size
   require (any i in 0..at { recuses(history[i], party) })
@@ -39,10 +68,11 @@ proof fn kept_ignores(history: [Event], at: Int, party: Party) {
   claim kept_events(history, party) == kept_events(history.without(at), party)
 }
 
-// Whether the event at this position has brought no other into the view.
+// Whether the event at this position has brought no other into the view, and kept none out of it.
 spec fn is_idle(history: [Event], gap: Int, policy: Policy, viewer: Party) -> Bool {
   0 <= gap < history.size
-    and policy.access(viewer, history[gap]) != :direct
+    and access_at(history, gap, policy, viewer) != :direct
+    and not is_repeated(history, gap)
     and not (releases(history[gap], policy, viewer) and is_engaged_since(history, gap, viewer))
 }
 
@@ -63,20 +93,71 @@ proof fn places_ignore(history: [Event], gap: Int, policy: Policy, viewer: Party
   spec purged = places_after(history.without(gap), policy, viewer)
   claim is_engaged(history.without(gap), viewer) == is_engaged(history, viewer)
   claim purged.shown == all_moved(full.shown, gap)
+  claim purged.submissions == all_moved(full.submissions, gap)
   claim if not releases(history[gap], policy, viewer) {
-    purged.waiting == all_moved(full.waiting, gap) and purged.sealed == all_moved(full.sealed, gap)
+    purged.waiting == all_moved(full.waiting, gap)
+      and purged.others == all_moved(full.others, gap)
+      and purged.sealed == all_moved(full.sealed, gap)
   }
 
   earlier = history[..history.size - 1]
   if gap < earlier.size {
     prove history.without(gap)[..earlier.size - 1] == earlier.without(gap)
+    idle_before(history, gap, policy, viewer)
     places_ignore(earlier, gap, policy, viewer)
+    last_access_ignores(history, gap, policy, viewer)
   } else {
     prove history.without(gap) == earlier
     before = places_after(earlier, policy, viewer)
     earlier_stay_put(before.shown, gap)
     earlier_stay_put(before.waiting, gap)
+    earlier_stay_put(before.submissions, gap)
+    earlier_stay_put(before.others, gap)
     earlier_stay_put(before.sealed, gap)
+  }
+}
+
+proof fn idle_before(history: [Event], gap: Int, policy: Policy, viewer: Party) {
+  require is_idle(history, gap, policy, viewer), gap < history.size - 1
+
+  claim is_idle(history[..history.size - 1], gap, policy, viewer)
+}
+
+proof fn last_access_ignores(history: [Event], gap: Int, policy: Policy, viewer: Party) {
+  spec at = history.size - 1
+
+  require is_idle(history, gap, policy, viewer), gap < at
+
+  claim access_at(history.without(gap), at - 1, policy, viewer)
+    == access_at(history, at, policy, viewer)
+
+  prove history.without(gap)[..at - 1] == history[..at].without(gap)
+  decline_ignores(history[..at], gap, viewer)
+  repeat_ignores(history, gap, at)
+}
+
+proof fn decline_ignores(history: [Event], gap: Int, viewer: Party) {
+  require 0 <= gap < history.size, not history[gap].involves(viewer)
+
+  claim has_declined(history.without(gap), viewer) == has_declined(history, viewer)
+
+  earlier = history[..history.size - 1]
+  if gap < earlier.size {
+    prove history.without(gap)[..earlier.size - 1] == earlier.without(gap)
+    decline_ignores(earlier, gap, viewer)
+  } else {
+    prove history.without(gap) == earlier
+  }
+}
+
+// If the removed event is a copy of this one, then so is an earlier one.
+proof fn repeat_ignores(history: [Event], gap: Int, at: Int) {
+  require 0 <= gap < at < history.size, not is_repeated(history, gap)
+
+  claim is_repeat(history.without(gap), at - 1) == is_repeat(history, at)
+
+  prove every i in 0..history.size {
+    if i != gap { history.without(gap)[moved(i, gap)] == history[i] }
   }
 }
 
@@ -119,6 +200,7 @@ proof fn screening_ignores(history: [Event], gap: Int, at: Int, policy: Policy, 
   earlier = history[..history.size - 1]
   if gap < earlier.size and at < earlier.size {
     prove history.without(gap)[..earlier.size - 1] == earlier.without(gap)
+    idle_before(history, gap, policy, viewer.party)
     due_ignores(earlier, gap, at, policy, viewer)
     if screening_of(history, at, policy, viewer) != earlier.size {
       screening_ignores(earlier, gap, at, policy, viewer)

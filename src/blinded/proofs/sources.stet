@@ -92,53 +92,65 @@ proof fn own_places_fit(history: [Event], party: Party) {
 }
 
 // Where a feed has each event. `shown` has the reports that were due but withheld, too.
-spec data Places { shown: List<Int>, waiting: List<Int>, sealed: List<Int> }
+spec data Places {
+  shown: List<Int>,
+  waiting: List<Int> = [],
+  // These two split `waiting`, as an invitation would.
+  submissions: List<Int> = [],
+  others: List<Int> = [],
+  sealed: List<Int>,
+}
 
 spec fn places_after(history: [Event], policy: Policy, viewer: Party) -> Places {
   claim if is_engaged(history, viewer) { result.waiting.size == 0 }
   claim result.shown.size + result.waiting.size + result.sealed.size <= history.size
+  claim result.submissions.size + result.others.size == result.waiting.size
   claim every at in result.shown { 0 <= at < history.size }
   claim every at in result.waiting { 0 <= at < history.size }
+  claim every at in result.submissions { 0 <= at < history.size }
+  claim every at in result.others { 0 <= at < history.size }
   claim every at in result.sealed { 0 <= at < history.size }
 
-  last = history.last() else return Places { shown: [], waiting: [], sealed: [] }
+  last = history.last() else return Places { shown: [], sealed: [] }
   at = history.size - 1
   before = places_after(history[..at], policy, viewer)
-  access = policy.access(viewer, last)
+  access = access_at(history, at, policy, viewer)
   if access == :denied { return before }
 
-  is_release = releases(last, policy, viewer)
   shown = if access == :direct { before.shown + [at] } else { before.shown }
-  waiting = waiting_with(before, last, at, policy, viewer)
+  added = newly_waiting(history, before.sealed, policy, viewer)
+  waiting = before.waiting + added
   held = if access == :after_release { before.sealed + [at] } else { before.sealed }
-  sealed = if is_release { [] } else { held }
+  sealed = if releases(last, policy, viewer) { [] } else { held }
   if is_engaged(history, viewer) {
-    Places { shown: shown + waiting, waiting: [], sealed }
+    Places { shown: shown + waiting, sealed }
+  } else if invites(last, viewer) {
+    Places {
+      shown: shown + before.submissions,
+      waiting: before.others,
+      others: before.others,
+      sealed,
+    }
+  } else if last.kind == :submission {
+    Places { ..before, shown, waiting, submissions: before.submissions + added }
   } else {
-    Places { shown, waiting, sealed }
+    Places { ..before, shown, waiting, others: before.others + added, sealed }
   }
 }
 
-spec fn waiting_with(
-  before: Places,
-  event: Event,
-  at: Int,
-  policy: Policy,
-  viewer: Party,
-) -> [Int] {
-  released = if releases(event, policy, viewer) {
-    before.waiting + before.sealed
-  } else {
-    before.waiting
-  }
+// What the last event adds to the waiting ones.
+spec fn newly_waiting(history: [Event], sealed: [Int], policy: Policy, viewer: Party) -> [Int] {
+  require history.size > 0
 
-  if policy.access(viewer, event) == :when_engaged { released + [at] } else { released }
+  at = history.size - 1
+  if access_at(history, at, policy, viewer) != :when_engaged { return [] }
+  if releases(history[at], policy, viewer) { sealed + [at] } else { [at] }
 }
 
 spec fn is_released(history: [Event], at: Int, policy: Policy, viewer: Party) -> Bool {
   require 0 <= at < history.size
 
-  access = policy.access(viewer, history[at])
+  access = access_at(history, at, policy, viewer)
   access == :when_engaged
     or (access == :after_release
       and any i in at + 1..history.size { releases(history[i], policy, viewer) })
@@ -151,9 +163,12 @@ proof fn is_in_one_place(history: [Event], at: Int, policy: Policy, viewer: View
   spec places = places_after(history, policy, viewer.party)
   spec is_seen = is_due(history, at, policy, viewer)
   spec is_free = is_released(history, at, policy, viewer.party)
-  spec access = policy.access(viewer.party, history[at])
+  spec access = access_at(history, at, policy, viewer.party)
+  spec is_paper = history[at].kind == :submission
   claim places.shown.count_of(at) == Int(is_seen)
   claim places.waiting.count_of(at) == Int(is_free and not is_seen)
+  claim places.submissions.count_of(at) == Int(is_free and not is_seen and is_paper)
+  claim places.others.count_of(at) == Int(is_free and not is_seen and not is_paper)
   claim places.sealed.count_of(at) == Int(access == :after_release and not is_free)
 
   earlier = history[..history.size - 1]
@@ -168,7 +183,13 @@ proof fn only_shown_are_due(history: [Event], policy: Policy, viewer: Viewer) {
     is_in_one_place(history, at, policy, viewer)
   }
 
-  claim every at in places.waiting { not is_due(history, at, policy, viewer) }
+  claim every at in places.waiting { not is_due(history, at, policy, viewer) } by {
+    is_in_one_place(history, at, policy, viewer)
+  }
+
+  claim every at in places.submissions { not is_due(history, at, policy, viewer) } by {
+    is_in_one_place(history, at, policy, viewer)
+  }
 
   claim every at in places.sealed { not is_due(history, at, policy, viewer) } by {
     is_in_one_place(history, at, policy, viewer)

@@ -9,6 +9,7 @@ internal spec fn run_alike(one: [Event], other: [Event], viewer: Party) -> Bool 
       and (event.by == viewer) == (twin.by == viewer)
       and (event.to == viewer) == (twin.to == viewer)
       and recuses(event, viewer) == recuses(twin, viewer)
+      and every i in 0..at { are_copies(one[i], event) == are_copies(other[i], twin) }
   }
 }
 
@@ -24,12 +25,15 @@ proof fn places_are_alike(one: [Event], other: [Event], policy: Policy, viewer: 
 
   claim own_places(one, viewer) == own_places(other, viewer)
   claim is_engaged(one, viewer) == is_engaged(other, viewer)
+  claim has_declined(one, viewer) == has_declined(other, viewer)
   claim places_after(one, policy, viewer) == places_after(other, policy, viewer)
 
   if one.size > 0 {
     at = one.size - 1
     places_are_alike(one[..at], other[..at], policy, viewer)
     prove policy.access(viewer, one[at]) == policy.access(viewer, other[at])
+    prove is_repeat(one, at) == is_repeat(other, at)
+    prove access_at(one, at, policy, viewer) == access_at(other, at, policy, viewer)
   }
 }
 

@@ -14,6 +14,7 @@ proof fn twins_get_one_answer(
 
   require are_twins(one, other), Viewer.find(one, person) == viewer
   require viewer.party.role != :editor or viewer.is_recused
+  require feeds.run_alike(one, other, viewer.party)
   require every at in 0..one.size { arrives_alike(one, other, at, policy, viewer) }
 
   claim answer(one, policy, person, after, size) == answer(other, policy, person, after, size)
@@ -23,6 +24,8 @@ proof fn twins_get_one_answer(
   feeds.sources_are_alike(one, other, policy, viewer)
   feeds.sources_are_exact(one, policy, viewer)
   feeds.sources_are_exact(other, policy, viewer)
+  feeds.strays_are_exact(one, policy, viewer)
+  feeds.strays_are_exact(other, policy, viewer)
   entries.blind_ignores_letters(
     visible(one, policy, viewer),
     visible(other, policy, viewer),
@@ -44,6 +47,9 @@ spec fn arrives_alike(
     as_received(one, at, policy, viewer).text == as_received(other, at, policy, viewer).text
   is_withheld(one, at, policy, viewer) == is_withheld(other, at, policy, viewer)
     and if may_see(one, at, policy, viewer) {
-      has_one_text or is_closed_letter(one[at].kind, viewer.party.role, policy)
+      is_closed =
+        is_closed_letter(one[at].kind, viewer.party.role, policy) or is_stray(one, at, viewer.party)
+      is_stray(one, at, viewer.party) == is_stray(other, at, viewer.party)
+        and (is_closed or has_one_text)
     }
 }
