@@ -221,7 +221,6 @@ internal proof fn editor_gets_all(history: [Event], policy: Policy, viewer: View
 
   if history.size > 0 {
     editor_gets_all(history[..history.size - 1], policy, viewer)
-    only_reviewers_decline(history[..history.size - 1], viewer.party)
     visible_takes_a_step(history, policy, viewer)
   }
 }

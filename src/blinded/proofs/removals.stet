@@ -50,7 +50,6 @@ internal proof fn held_report_is_ignored(
     == visible_status(history.without(at), policy, viewer)
 
   if history.find_last_where(event => are_copies(history[at], event)) is some(last) and last > at {
-    prove is_repeat(history, last)
     hidden_event_is_ignored(history, last, policy, viewer)
     held_report_is_ignored(history.without(last), at, policy, viewer)
     held_report_is_ignored(history.without(at), last - 1, policy, viewer)
@@ -131,9 +130,7 @@ proof fn last_access_ignores(history: [Event], gap: Int, policy: Policy, viewer:
   claim access_at(history.without(gap), at - 1, policy, viewer)
     == access_at(history, at, policy, viewer)
 
-  prove history.without(gap)[..at - 1] == history[..at].without(gap)
   decline_ignores(history[..at], gap, viewer)
-  repeat_ignores(history, gap, at)
 }
 
 proof fn decline_ignores(history: [Event], gap: Int, viewer: Party) {
@@ -142,23 +139,7 @@ proof fn decline_ignores(history: [Event], gap: Int, viewer: Party) {
   claim has_declined(history.without(gap), viewer) == has_declined(history, viewer)
 
   earlier = history[..history.size - 1]
-  if gap < earlier.size {
-    prove history.without(gap)[..earlier.size - 1] == earlier.without(gap)
-    decline_ignores(earlier, gap, viewer)
-  } else {
-    prove history.without(gap) == earlier
-  }
-}
-
-// If the removed event is a copy of this one, then so is an earlier one.
-proof fn repeat_ignores(history: [Event], gap: Int, at: Int) {
-  require 0 <= gap < at < history.size, not is_repeated(history, gap)
-
-  claim is_repeat(history.without(gap), at - 1) == is_repeat(history, at)
-
-  prove every i in 0..history.size {
-    if i != gap { history.without(gap)[moved(i, gap)] == history[i] }
-  }
+  if gap < earlier.size { decline_ignores(earlier, gap, viewer) }
 }
 
 proof fn earlier_stay_put(places: [Int], gap: Int) {
@@ -200,7 +181,6 @@ proof fn screening_ignores(history: [Event], gap: Int, at: Int, policy: Policy, 
   earlier = history[..history.size - 1]
   if gap < earlier.size and at < earlier.size {
     prove history.without(gap)[..earlier.size - 1] == earlier.without(gap)
-    idle_before(history, gap, policy, viewer.party)
     due_ignores(earlier, gap, at, policy, viewer)
     if screening_of(history, at, policy, viewer) != earlier.size {
       screening_ignores(earlier, gap, at, policy, viewer)

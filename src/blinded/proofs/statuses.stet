@@ -38,17 +38,6 @@ internal proof fn status_is_alike(one: [Event], other: [Event], policy: Policy, 
   claim visible_status(one, policy, viewer) == visible_status(other, policy, viewer)
 
   places_are_alike(one, other, policy, viewer.party)
-  status_goes_by_kinds(one, other)
-}
-
-proof fn status_goes_by_kinds(one: [Event], other: [Event]) {
-  require one.size == other.size, every at, event in one { event.kind == other[at].kind }
-
-  claim status_by(one) == status_by(other)
-
-  if one.size > 0 {
-    status_goes_by_kinds(one[..one.size - 1], other[..one.size - 1])
-  }
 }
 
 proof fn status_ignores(history: [Event], gap: Int) {
@@ -57,12 +46,7 @@ proof fn status_ignores(history: [Event], gap: Int) {
   claim status_by(history.without(gap)) == status_by(history)
 
   earlier = history[..history.size - 1]
-  if gap < earlier.size {
-    prove history.without(gap)[..earlier.size - 1] == earlier.without(gap)
-    status_ignores(earlier, gap)
-  } else {
-    prove history.without(gap) == earlier
-  }
+  if gap < earlier.size { status_ignores(earlier, gap) }
 }
 
 // The first event that names a person is always theirs to see.

@@ -27,8 +27,6 @@ proof fn stray_is_exact(history: [Event], i: Int, policy: Policy, viewer: Viewer
     if history[..at].find_where(event => screens(history[at], event)) is some(report) {
       prove may_see(history, report, policy, viewer)
       prove places.find(report) is some(k) and k < i and screens(events[i], events[k])
-    } else {
-      prove every k in 0..i { not screens(events[i], events[k]) }
     }
   }
 }
@@ -54,12 +52,6 @@ proof fn sources_keep_order(history: [Event], policy: Policy, viewer: Viewer) {
     own_places_rise(history[..end], viewer.party)
   } else {
     shown_keep_order(history, policy, viewer.party)
-    withholding_keeps_order(
-      history,
-      places_after(history, policy, viewer.party).shown,
-      policy,
-      viewer,
-    )
   }
 }
 
@@ -85,15 +77,5 @@ proof fn shown_keep_order(history: [Event], policy: Policy, viewer: Party) {
     earlier = history[..history.size - 1]
     shown_keep_order(earlier, policy, viewer)
     if viewer.role != :reviewer { only_reviewers_decline(earlier, viewer) }
-  }
-}
-
-proof fn withholding_keeps_order(history: [Event], places: [Int], policy: Policy, viewer: Viewer) {
-  require keeps_order(history, places, viewer.party)
-
-  claim keeps_order(history, not_withheld(history, places, policy, viewer), viewer.party)
-
-  if places.size > 0 {
-    withholding_keeps_order(history, places[..places.size - 1], policy, viewer)
   }
 }
