@@ -1,5 +1,10 @@
 # Notes
 
+## Open questions
+- When a reviewer who declined catches up, should a held submission follow a report that was recorded
+  before it, but released by a decision after it? For now the submission comes first, as a revision
+  does, since such a report's place is just before its decision.
+
 ## Rules that must always hold
 1. What I may not see leaves no trace in what I get: not in event numbers, totals, stand-in names,
    page markers, refusals, the status or the last activity. The one exception is a redaction or
@@ -13,13 +18,14 @@
 4. Once I've recused, I learn nothing further, whatever happens later and whichever marker I saved.
    Rule 7 is the one exception.
 5. Under one policy, I'm shown everything that I may see, once, as I turn the pages, and new events
-   don't renumber what I've read. I may not see a report that was withheld before it reached me.
+   don't renumber what I've read. I may not see a report that was withheld before it reached me,
+   nor, unless I'm an editor, someone else's repeat.
 6. Nothing that an author gets depends on the text of an invitation, an acceptance or a decline.
 7. If I was first named as an author, recusing as a reviewer or an editor changes nothing that I
    get. I get no more and no less than without it.
 8. If someone else's report is redacted or withheld before it reaches me, an author or a reviewer, I
-   get exactly what I'd get had it been written that way, or never written. The last redaction or
-   withholding before that moment is the one that counts.
+   get exactly what I'd get had it been written that way with no id, or never written. The last
+   redaction or withholding before that moment is the one that counts.
 9. Screening never changes or removes an entry that I already have.
 10. Editors and a report's writer keep the report as written. A redaction or withholding is seen
     only by the editors and the reviewer whom it's to.
@@ -49,8 +55,6 @@
 - Report ids are compared byte for byte, and two reviewers may use the same one.
 - A warning goes by the policy and the earlier events alone, so it's given even if every author has
   recused.
-- When a reviewer catches up, a report that was held for a decision comes just before that decision.
-  So it follows any held submission or revision that was recorded between the two.
 - A comment to one author, or from one, is hidden from the other authors.
 - A marker isn't tied to a person or a submission. Someone else's counts into your own view, and one
   that's past its end is refused as stale.

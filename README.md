@@ -61,8 +61,11 @@ and read back with `Marker.parse`. The last page's marker later finds whatever i
 Your software has to:
 - sign the person in, and give each person one identifier, always spelled the same way
 - record only true events, oldest first, never change them, and pass the current history each time
-- check texts for names (see "Where the proofs stop"), and give each report a `report_id` if editors
-  are to screen it
+- check a person's role before recording it, and refuse an editor's or a reviewer's acts once they've
+  recused
+- check texts for names (see "Where the proofs stop"), and give each new report a new `report_id` if
+  editors are to screen it. A retry keeps its id.
+- keep a screened paper under one policy
 - read a policy with `json.decode_strict`, since `json.decode` skips a misspelled rule, and the
   default may show what the rule meant to hide
 - start paging again if it changes the policy, since an old marker isn't refused, and may then skip
@@ -159,8 +162,9 @@ harms.stet state most of them. An "answer" is the page or the refusal that a vie
 an author, a reviewer or an editor by their first role, and keeps it whatever they're named as later.
 
 **Who sees what,** for a viewer who isn't recused
-- It follows the table above, under every policy, less the reports that were withheld in time. A
-  viewer gets one entry for each event that they may see, even if two are alike, and no others.
+- It follows the table above, under every policy, less other people's repeats and the reports that
+  were withheld in time. A viewer gets one entry for each event that they may see, even if two are
+  alike, and no others.
 - Authors and reviewers get no comments, recusals, assignments, redactions or withholdings, except
   those by or to them.
 - Of other people's events, a reviewer gets only submissions until they accept. They never get
@@ -169,7 +173,11 @@ an author, a reviewer or an editor by their first role, and keeps it whatever th
 
 **Hidden things leave no trace**
 - Removing an event that a viewer may not see doesn't change their answer. The one exception is the
-  redaction or withholding that settled what they get of a report.
+  redaction or withholding that settled what they get of a report. A report and its repeats count as
+  one, here and under "Screening".
+- An author's or a reviewer's answer is just what it would be had someone else's repeat never been
+  recorded.
+- A submission that's still held from a reviewer who declined leaves no trace for them.
 - If the policy holds a report from a viewer until a decision, it leaves no trace before one.
 - Renaming another person, throughout a role whose names the viewer may not know, doesn't change the
   answer.
@@ -189,9 +197,11 @@ an author, a reviewer or an editor by their first role, and keeps it whatever th
 
 **Screening**
 - If a report is redacted or withheld before it reaches a viewer, their answer is just what it would
-  be had the report been written that way, or never written.
+  be had the report been written that way with no id, or never written.
 - If the policy holds a report from a viewer until a decision, and it's screened before one, nothing
-  in their answer depends on what it first said.
+  in their answer depends on what it first said, except for which reports are repeats.
+- A screening with no warning came in time for every author and every reviewer but the writer.
+- No reviewer's answer depends on the text of a screening that applies to no report.
 - A reviewer who isn't recused keeps their own reports as written. Authors who aren't recused all get
   the same reports, with the same texts.
 - Every text that's shown is its event's own, unless it's that of a report that was redacted in time.
@@ -208,10 +218,10 @@ an author, a reviewer or an editor by their first role, and keeps it whatever th
 - New events, screening included, don't change a viewer's earlier entries.
 
 **Where the paper stands**
-- The status and the last activity follow the rules above, from just the events that the viewer may
-  see. They're the same on all of that viewer's pages, even an empty one.
+- Who gets a status follows the rules above, and any status is the one that the whole history gives.
+- The status and the last activity go by just the events that the viewer may see. They're the same on
+  all of that viewer's pages, even an empty one.
 - The date is that of one of their entries. Any status but `under_review` is the verdict of one.
-- An author or an editor who isn't recused gets the whole history's status.
 
 ### Where the proofs stop
 - **What's proved of a reviewer's view is about those whose first role is reviewer.** Rule 2 in
@@ -220,6 +230,11 @@ an author, a reviewer or an editor by their first role, and keeps it whatever th
   reviewers still read "Ed (editor) invited You", though what he does as an author is by a stand-in.
   Likewise authors get the name of a reviewer who also acts as an editor or becomes their co-author,
   but not on that person's report. With `editors_are_named: false`, reviewers get no names.
+- **A role is taken as it's recorded.** A future reviewer who is first named as an author, even by one
+  comment, gets an author's view, with the authors' names. A co-author who is first named as a
+  reviewer or an editor, even by their own recusal, never gets an author's view. And an author can
+  recuse any reviewer or editor for good, by adding them as a co-author.
+- **A recused person's acts still count,** with no warning. A recused editor can screen or decide.
 - **A recusal counts from its place in the history, whatever its date,** and only for the identifier
   that it gives. A recusal by "ed" leaves "Ed" his whole view, with no warning.
 - **A text or a date that's shown is as it was recorded,** by its writer or in a redaction, and a
@@ -230,6 +245,12 @@ an author, a reviewer or an editor by their first role, and keeps it whatever th
   you pass now. A change to `at_once` shows screened reports, as written, to the authors or to the
   reviewers who had accepted. A change from `hidden` to `after_decision` does the same for reports
   that were screened only after a decision, though the editor may have had no warning at the time.
+- **A screening applies to every earlier report with its reviewer and id, and to no later one.** If an
+  id is used again in a second round, a redaction rewrites both reports for anyone who has yet to get
+  them. A report that's sent again with a new id, or with one byte changed, has to be screened again.
+- **A report that's held for a decision goes out with the next one,** even if that's about a new
+  submission. With no later decision it never does, and the editors aren't told.
+- **A date can't be corrected,** so one mistyped year can fix the last activity for good.
 - **The proofs are about the `Page` or the refusal,** and not about how it's printed or how long the
   call takes. Each call reads the whole history, so hidden events do add to its time and memory. A
   redaction costs as much as if each report that it applies to had been written with its text.
@@ -237,7 +258,7 @@ an author, a reviewer or an editor by their first role, and keeps it whatever th
 ## What's only tested
 The order in which held-back events join a view is compared with a separate model, on generated
 histories. The policy's defaults, which roles each kind of event takes, JSON and the command have
-tests of their own, including histories of over 200,000 events, with and without screening.
+tests of their own, including histories of over 200,000 events, with screenings, repeats and declines.
 
 ## What's checked at run time
 An event's `by`, `to` and `report_id` are checked against its kind when it's made or read. So is that

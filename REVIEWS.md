@@ -1,5 +1,9 @@
 # Reviews
 
+The owner has since settled the numbered cases below. Cases 2, 3, 5, 6 and 8 were faults, and are
+fixed, except that in case 3 a reviewer who has a report with the same id still gets the text. The
+others stay as built, and README.md gives their limits.
+
 ## 2027-01-06, at 512c55e: no bug found
 
 ### What I tried
