@@ -25,7 +25,8 @@ prints this. Ann's "Reviewer 1" was the third person invited.
 Try `Ravi` (a reviewer), `Eve` (an editor) or `Ed` (who recused). `--after MARKER` continues, `--json`
 prints JSON, and with no `--size` the whole view is printed. It exits with 1 for an outsider or a
 stale marker, 2 for a bad file or option, and 3 if output was lost. The command is for people who
-may read the whole file, so its complaints about a damaged one aren't blinded.
+may read the whole file, so its complaints about a damaged one aren't blinded. It refuses a file with
+an unknown or repeated field.
 
 ## The library
 
@@ -55,6 +56,7 @@ test "a reviewer pages through their view" {
 }
 ```
 
+A page has 20 entries unless you ask for another `size`.
 `page` fails with `not_a_participant` or `stale_marker`. A marker is sent as text with `"{marker}"`,
 and read back with `Marker.parse`. The last page's marker later finds whatever is new.
 
@@ -95,7 +97,11 @@ decides which to record.
 
 † A submission that's recorded after their `decline`, with no invitation or acceptance in between, is
 held until the next of those. It joins their view straight after that invitation, or in its recorded
-place among the events that they catch up with.
+place among the events that they catch up with. A report that's held for a decision has its place
+just before that decision. So a held submission comes before a report that a later decision releases,
+even if the report was recorded first.
+
+A comment to one author, or from one, is hidden from the other authors.
 
 The policy's three timings are each `hidden`, `at_once` or `after_decision`, which means with the next
 decision that the viewer sees. By default invitations are hidden, reports come after a decision,
@@ -234,7 +240,8 @@ an author, a reviewer or an editor by their first role, and keeps it whatever th
   comment, gets an author's view, with the authors' names. A co-author who is first named as a
   reviewer or an editor, even by their own recusal, never gets an author's view. And an author can
   recuse any reviewer or editor for good, by adding them as a co-author.
-- **A recused person's acts still count,** with no warning. A recused editor can screen or decide.
+- **A recused person's acts still count,** with no warning. A recused editor can screen or decide, and
+  a recused reviewer's report is released like any other.
 - **A recusal counts from its place in the history, whatever its date,** and only for the identifier
   that it gives. A recusal by "ed" leaves "Ed" his whole view, with no warning.
 - **A text or a date that's shown is as it was recorded,** by its writer or in a redaction, and a
