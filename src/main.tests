@@ -1,7 +1,8 @@
 // These tests run the real main on a simulated machine.
 import server/scenarios { CommandResult, run_command, start_command, write_file }
 import ./blinded/samples {
-  ann, author, dated, decide, did, ed, editor, eve, redact, reported, reviewer, sent, signed_round,
+  ann, author, dated, decide, did, ed, editor, eve, ravi, redact, reported, reviewer, sent,
+  signed_round,
 }
 
 const crows: [u8] = embed "../examples/crows.json"
@@ -349,6 +350,15 @@ test "a name or a text can't forge an entry or control the terminal" with scenar
          | 2. b
       2. 2027-01-05 You wrote privately to the editors
       """)
+  })
+}
+
+test "a tab or a direction mark is replaced in print, and kept in JSON" with scenarios {
+  with_tool(() => {
+    text = "a\tb\u{202E}c"
+    write_history("odd", dated(reported[..3] + [did(ravi, :report, text)]))
+    expect run_command("odd Ravi").stdout.ends_with("\n   | a�b�c\n")
+    expect json.decode<views.Page>(run_command("odd Ravi --json").stdout).entries[3].text == text
   })
 }
 

@@ -5,7 +5,7 @@ import ./blinded/markers { Marker }
 import ./blinded/policies { Policy }
 import ./blinded/samples {
   abe, ann, dated, decide, did, ed, eve, one_report, ravi, redact, report, reported, rosa, ruth,
-  screening, sent, withhold,
+  screening, sent, signed, withhold,
 }
 import ./blinded/views { Page }
 import ./blinded/warnings { Warning }
@@ -326,6 +326,11 @@ test "the reviewers' moment is the policy's" {
   expect last_warning(later, Policy { ..closed, reports_to_other_reviewers: :hidden }) == "none"
   expect last_warning([withhold], Policy { ..open_reports, reviewers_see_decisions: false })
     == "too_late_for_reviewers"
+}
+
+test "neither a repeat nor the last author's recusal takes away a warning" {
+  expect last_warning([decide, signed, withhold], Policy {}) == "too_late_for_authors"
+  expect last_warning([did(ann, :recusal), decide, withhold], Policy {}) == "too_late_for_authors"
 }
 
 test "the other warnings come first" {
