@@ -18,7 +18,7 @@ fn write_history(name: Str, events: [Event], policy: Policy = Policy {}) {
   write_file(name, json.encode(Submission { policy, events }))
 }
 
-fn printed(lines: Str) -> CommandResult { CommandResult { stdout: lines + "\n" } }
+fn succeeded(lines: Str) -> CommandResult { CommandResult { stdout: lines + "\n" } }
 
 fn refused(exit_code: u8, message: Str) -> CommandResult {
   CommandResult { exit_code, stderr: "review-history: {message}\n" }
@@ -26,7 +26,7 @@ fn refused(exit_code: u8, message: Str) -> CommandResult {
 
 test "an author's first reviewer is Reviewer 1, though two were invited before" with scenarios {
   with_tool(() => {
-    expect run_command("crows Ann --size 3") == printed("""
+    expect run_command("crows Ann --size 3") == succeeded("""
       Author's view, 6 events
       Under review, last activity 2027-03-15
       1. 2027-01-04 You submitted the paper
@@ -37,7 +37,7 @@ test "an author's first reviewer is Reviewer 1, though two were invited before" 
          | Please add a second site.
       More with --after after-3
       """)
-    expect run_command("crows Ann --after after-3") == printed("""
+    expect run_command("crows Ann --after after-3") == succeeded("""
       Author's view, 6 events
       Under review, last activity 2027-03-15
       4. 2027-01-27 Reviewer 2 reported
@@ -52,7 +52,7 @@ test "an author's first reviewer is Reviewer 1, though two were invited before" 
 
 test "a reviewer's view and a recused editor's" with scenarios {
   with_tool(() => {
-    expect run_command("crows Ruth") == printed("""
+    expect run_command("crows Ruth") == succeeded("""
       Reviewer's view, 3 events
       Last activity 2027-01-07
       1. 2027-01-04 Author 1 submitted the paper
@@ -61,7 +61,7 @@ test "a reviewer's view and a recused editor's" with scenarios {
       3. 2027-01-07 You declined to review
          | I'm away until May.
       """)
-    expect run_command("crows Ed --after recused-3") == printed("""
+    expect run_command("crows Ed --after recused-3") == succeeded("""
       Editor's view (recused), 5 events
       Last activity 2027-01-22
       4. 2027-01-08 You invited Reviewer 3
@@ -73,7 +73,7 @@ test "a reviewer's view and a recused editor's" with scenarios {
 
 test "an editor's view names everyone" with scenarios {
   with_tool(() => {
-    expect run_command("crows Eve --after after-2 --size 5") == printed("""
+    expect run_command("crows Eve --after after-2 --size 5") == succeeded("""
       Editor's view, 15 events
       Under review, last activity 2027-03-15
       3. 2027-01-05 You assigned Ed (editor)
@@ -89,7 +89,7 @@ test "an editor's view names everyone" with scenarios {
 
 test "a page as JSON" with scenarios {
   with_tool(() => {
-    expect run_command("crows Ravi --size 1 --json") == printed(
+    expect run_command("crows Ravi --size 1 --json") == succeeded(
       `{"role":"reviewer","is_recused":false,"status":"under_review",`
         + `"last_activity":"2027-03-15","entries":[{"number":1,"date":"2027-01-04",`
         + `"kind":"submission","by":{"role":"author","name":{"stand_in":1}},`
@@ -101,7 +101,7 @@ test "a page as JSON" with scenarios {
 test "a page says where the paper stands, in print and in JSON" with scenarios {
   with_tool(() => {
     write_history("new", dated([did(ann, :submission, "Crows")]))
-    expect run_command("new Ann") == printed("""
+    expect run_command("new Ann") == succeeded("""
       Author's view, 1 event
       Under review, last activity 2027-01-01
       1. 2027-01-01 You submitted the paper
@@ -115,12 +115,12 @@ test "a page says where the paper stands, in print and in JSON" with scenarios {
 test "a page with no status has only its last activity" with scenarios {
   with_tool(() => {
     write_history("early", dated([sent(eve, :assignment, ed)]))
-    expect run_command("early Ed") == printed("""
+    expect run_command("early Ed") == succeeded("""
       Editor's view, 1 event
       Last activity 2027-01-01
       1. 2027-01-01 Eve (editor) assigned You
       """)
-    expect run_command("early Ed --after after-1 --json") == printed(
+    expect run_command("early Ed --after after-1 --json") == succeeded(
       `{"role":"editor","is_recused":false,"last_activity":"2027-01-01","entries":[],"total":1,`
         + `"has_more":false,"next":"after-1"}`
     )
@@ -130,7 +130,7 @@ test "a page with no status has only its last activity" with scenarios {
 test "an entry's JSON has an id and a warning only where there is one" with scenarios {
   with_tool(() => {
     write_history("late", dated(reported + [decide, redact]))
-    expect run_command("late Eve --after after-7 --json") == printed(
+    expect run_command("late Eve --after after-7 --json") == succeeded(
       `{"role":"editor","is_recused":false,"status":"awaiting_revision",`
         + `"last_activity":"2027-01-09","entries":[{"number":8,"date":"2027-01-08",`
         + `"kind":{"decision":"revise"},"by":{"role":"editor","name":"you"},"text":"Dear Ann"},`
@@ -152,7 +152,7 @@ test "an author follows the search for reviewers, and reads none of their names"
   policy = Policy { invitations_to_authors: each(:at_once, :after_decision) }
   with_tool(() => {
     write_history("signed", signed_round, policy)
-    expect run_command("signed Ann") == printed("""
+    expect run_command("signed Ann") == succeeded("""
       Author's view, 7 events
       Awaiting revision, last activity 2027-01-04
       1. 2027-01-04 You submitted the paper
@@ -202,8 +202,8 @@ test "an author who recuses as an editor gets her decision, and editors see it a
   with_tool(() => {
     events = [sent(eve, :assignment, editor("Ann")), did(editor("Ann"), :recusal)]
     write_history("aside", signed_round_with(1, events))
-    expect run_command("aside Ann") == printed(decided_view)
-    expect run_command("aside Eve --after after-2 --size 1") == printed("""
+    expect run_command("aside Ann") == succeeded(decided_view)
+    expect run_command("aside Eve --after after-2 --size 1") == succeeded("""
       Editor's view, 9 events
       Awaiting revision, last activity 2027-01-04
       3. 2027-01-04 Ann (editor) recused
@@ -215,8 +215,8 @@ test "an author who recuses as an editor gets her decision, and editors see it a
 test "an author who recuses as a reviewer gets her decision, and her markers work" with scenarios {
   with_tool(() => {
     write_history("aside", signed_round_with(1, mistaken_invitation))
-    expect run_command("aside Ann") == printed(decided_view)
-    expect run_command("aside Ann --after after-1") == printed("""
+    expect run_command("aside Ann") == succeeded(decided_view)
+    expect run_command("aside Ann --after after-1") == succeeded("""
       Author's view, 3 events
       Awaiting revision, last activity 2027-01-04
       2. 2027-01-04 Reviewer 1 reported
@@ -232,7 +232,7 @@ test "an author sees her invitation as a stranger's, and not her recusal from it
   with_tool(() => {
     policy = Policy { invitations_to_authors: :at_once }
     write_history("aside", signed_round_with(1, mistaken_invitation), policy)
-    expect run_command("aside Ann") == printed("""
+    expect run_command("aside Ann") == succeeded("""
       Author's view, 8 events
       Awaiting revision, last activity 2027-01-04
       1. 2027-01-04 You submitted the paper
@@ -253,7 +253,7 @@ test "an author sees her invitation as a stranger's, and not her recusal from it
 test "only her recusal as an author closes an author's view" with scenarios {
   with_tool(() => {
     write_history("closed", signed_round_with(1, mistaken_invitation + [did(ann, :recusal)]))
-    expect run_command("closed Ann") == printed("""
+    expect run_command("closed Ann") == succeeded("""
       Author's view (recused), 2 events
       Last activity 2027-01-04
       1. 2027-01-04 You submitted the paper
@@ -268,7 +268,7 @@ test "an editor who joins the authors and then steps aside stays recused" with s
   with_tool(() => {
     events = [sent(eve, :assignment, ed), sent(ann, :coauthor, author("Ed")), did(ed, :recusal)]
     write_history("closed", signed_round_with(1, events))
-    expect run_command("closed Ed") == printed("""
+    expect run_command("closed Ed") == succeeded("""
       Editor's view (recused), 2 events
       Last activity 2027-01-04
       1. 2027-01-04 Editor 1 assigned You
@@ -280,7 +280,7 @@ test "an editor who joins the authors and then steps aside stays recused" with s
 test "a reviewer who recuses as an editor is recused" with scenarios {
   with_tool(() => {
     write_history("closed", signed_round_with(5, [did(editor("Ravi"), :recusal)]))
-    expect run_command("closed Ravi") == printed("""
+    expect run_command("closed Ravi") == succeeded("""
       Reviewer's view (recused), 3 events
       Last activity 2027-01-04
       1. 2027-01-04 Editor 1 invited You
@@ -342,7 +342,7 @@ test "a name or a text can't forge an entry or control the terminal" with scenar
       + `"by":{"role":"author","person":"A\n3. c"}}`
     recorded = `{"date":"2027-01-05","kind":"comment","by":{"role":"editor","person":"Eve"}}`
     write_file("odd", `{"events":[` + event + "," + recorded + "]}")
-    expect run_command("odd Eve") == printed("""
+    expect run_command("odd Eve") == succeeded("""
       Editor's view, 2 events
       Under review, last activity 2027-01-05
       1. 2027-01-04 A�3. c (author) submitted the paper

@@ -4,44 +4,35 @@ import ./blinded/events { Event }
 import ./blinded/markers { Marker }
 import ./blinded/policies { Policy }
 import ./blinded/samples {
-  abe, ann, dated, decide, did, ed, eve, one_report, ravi, redact, report, reported, rosa, ruth,
-  screening, sent, signed, withhold,
+  abe, ann, decide, did, ed, eve, one_report, open_letters, ravi, redact, report, reported, rosa,
+  ruth, screening, sent, signed, withhold,
 }
-import ./blinded/views { Page }
+import ./blinded/views
 import ./blinded/warnings { Warning }
-import ./display
+import ./helpers { printed, report_texts, texts, view }
 
-// The person's whole view, once these events have followed the two reports.
-fn view(later: [Event], person: Text, policy: Policy = Policy {}) -> Page {
-  views.page(dated(reported + later), policy, person, size: 99)
-}
-
-fn printed(later: [Event], person: Text, policy: Policy = Policy {}) -> Text {
-  display.page_text(view(later, person, policy)).trim_end()
-}
-
-const open_letters = Policy { reviewers_read_decision_letters: true }
 const no_decisions = Policy { ..open_letters, reviewers_see_decisions: false }
 
 test "a reviewer gets a decision's verdict, and not its letter" {
-  expect printed([decide], "Rosa").ends_with("\n6. 2027-01-08 Eve (editor) decided: revise")
-  expect not printed([decide], "Rosa").contains("Ann")
-  expect not json.encode(view([decide], "Rosa")).contains("Ann")
+  expect printed(view(reported + [decide], "Rosa"))
+    .ends_with("\n6. 2027-01-08 Eve (editor) decided: revise")
+  expect not printed(view(reported + [decide], "Rosa")).contains("Ann")
+  expect not json.encode(view(reported + [decide], "Rosa")).contains("Ann")
 }
 
 test "a policy can give reviewers the letter of a decision that they see" {
-  expect view([decide], "Rosa", open_letters).entries[5].text == "Dear Ann"
-  expect view([decide], "Rosa", no_decisions).entries.map(entry => entry.kind)
+  expect view(reported + [decide], "Rosa", open_letters).entries[5].text == "Dear Ann"
+  expect view(reported + [decide], "Rosa", no_decisions).entries.map(entry => entry.kind)
     == [:submission, :invitation, :acceptance, :report]
 }
 
 test "authors and editors get the decision letter under any policy" {
-  shown = view([decide], each("Ann", "Eve"), each(Policy {}, open_letters, no_decisions))
+  shown = view(reported + [decide], each("Ann", "Eve"), each(Policy {}, open_letters, no_decisions))
   expect shown.entries.last()?.text == "Dear Ann"
 }
 
 test "a report's writer keeps it as written, and sees it redacted" {
-  expect printed([redact, decide], "Ravi") == """
+  expect printed(view(reported + [redact, decide], "Ravi")) == """
     Reviewer's view, 7 events
     Awaiting revision, last activity 2027-01-09
     1. 2027-01-01 Author 1 submitted the paper
@@ -59,8 +50,8 @@ test "a report's writer keeps it as written, and sees it redacted" {
 }
 
 test "a report's writer is told why it's withheld" {
-  expect view([withhold, decide], "Ravi").total == 7
-  expect printed([withhold, decide], "Ravi").contains("""
+  expect view(reported + [withhold, decide], "Ravi").total == 7
+  expect printed(view(reported + [withhold, decide], "Ravi")).contains("""
     4. 2027-01-06 You reported
        | Sound. Ravi
     5. 2027-01-08 Eve (editor) withheld a report by You
@@ -69,12 +60,12 @@ test "a report's writer is told why it's withheld" {
 }
 
 test "a reviewer who has recused isn't told of a withholding" {
-  shown = view([did(ravi, :recusal), withhold, decide], "Ravi")
+  shown = view(reported + [did(ravi, :recusal), withhold, decide], "Ravi")
   expect shown.entries.map(entry => entry.kind) == [:invitation, :acceptance, :report, :recusal]
 }
 
 test "an editor who has recused keeps their own redaction" {
-  expect printed([redact, did(eve, :recusal)], "Eve") == """
+  expect printed(view(reported + [redact, did(eve, :recusal)], "Eve")) == """
     Editor's view (recused), 4 events
     Last activity 2027-01-09
     1. 2027-01-02 You invited Reviewer 1
@@ -85,16 +76,8 @@ test "an editor who has recused keeps their own redaction" {
     """
 }
 
-fn texts(later: [Event], person: Text, policy: Policy = Policy {}) -> List<Text> {
-  view(later, person, policy).entries.map(entry => entry.text)
-}
-
-fn reports(later: [Event], person: Text, policy: Policy = Policy {}) -> List<Text> {
-  view(later, person, policy).entries.filter(entry => entry.kind == :report).map(e => e.text)
-}
-
 test "authors and other reviewers get a redacted report in its place, with its own date" {
-  expect printed([redact, decide], "Ann") == """
+  expect printed(view(reported + [redact, decide], "Ann")) == """
     Author's view, 4 events
     Awaiting revision, last activity 2027-01-09
     1. 2027-01-01 You submitted the paper
@@ -106,7 +89,7 @@ test "authors and other reviewers get a redacted report in its place, with its o
     4. 2027-01-09 Eve (editor) decided: revise
        | Dear Ann
     """
-  expect printed([redact, decide], "Rosa") == """
+  expect printed(view(reported + [redact, decide], "Rosa")) == """
     Reviewer's view, 6 events
     Awaiting revision, last activity 2027-01-09
     1. 2027-01-01 Author 1 submitted the paper
@@ -122,11 +105,12 @@ test "authors and other reviewers get a redacted report in its place, with its o
 }
 
 test "an empty redaction leaves a report with no text" {
-  expect reports([screening(:redaction, ravi, "r1", ""), decide], "Ann") == ["", "Too small"]
+  expect report_texts(view(reported + [screening(:redaction, ravi, "r1", ""), decide], "Ann"))
+    == ["", "Too small"]
 }
 
 test "a withheld report takes no number, stand-in or marker" {
-  expect printed([withhold, decide], "Ann") == """
+  expect printed(view(reported + [withhold, decide], "Ann")) == """
     Author's view, 3 events
     Awaiting revision, last activity 2027-01-09
     1. 2027-01-01 You submitted the paper
@@ -138,14 +122,14 @@ test "a withheld report takes no number, stand-in or marker" {
     """
   history = reported + [withhold, decide]
   expect views.page(history, Policy {}, "Ann", Marker.parse("after-4")) fails :stale_marker
-  expect view([withhold, decide], "Rosa").total == 5
-  expect reports([withhold, decide], "Rosa") == ["Too small"]
+  expect view(reported + [withhold, decide], "Rosa").total == 5
+  expect report_texts(view(reported + [withhold, decide], "Rosa")) == ["Too small"]
 }
 
 test "the last screening before the decision counts" {
-  expect reports([withhold, redact, decide], "Ann") == ["Sound", "Too small"]
-  expect reports([redact, withhold, decide], "Ann") == ["Too small"]
-  expect texts([withhold, decide, redact, decide], "Ann")
+  expect report_texts(view(reported + [withhold, redact, decide], "Ann")) == ["Sound", "Too small"]
+  expect report_texts(view(reported + [redact, withhold, decide], "Ann")) == ["Too small"]
+  expect texts(view(reported + [withhold, decide, redact, decide], "Ann"))
     == ["Crows", "Too small", "Dear Ann", "Dear Ann"]
 }
 
@@ -157,9 +141,9 @@ test "a late redaction counts only for a reviewer who has yet to catch up" {
     did(ruth, :acceptance),
     sent(ann, :coauthor, abe),
   ]
-  expect reports(later, each("Ann", "Abe")) == ["Sound. Ravi", "Too small"]
-  expect reports(later, "Rosa") == ["Too small", "Sound. Ravi"]
-  expect printed(later, "Ruth") == """
+  expect report_texts(view(reported + later, each("Ann", "Abe"))) == ["Sound. Ravi", "Too small"]
+  expect report_texts(view(reported + later, "Rosa")) == ["Too small", "Sound. Ravi"]
+  expect printed(view(reported + later, "Ruth")) == """
     Reviewer's view, 6 events
     Awaiting revision, last activity 2027-01-11
     1. 2027-01-01 Author 1 submitted the paper
@@ -175,13 +159,13 @@ test "a late redaction counts only for a reviewer who has yet to catch up" {
 }
 
 test "a report that goes out at once can't be screened" {
-  expect reports([each(redact, withhold)], "Ann", Policy { reports_to_authors: :at_once })
-    == ["Sound. Ravi", "Too small"]
+  shown = view(reported + [each(redact, withhold)], "Ann", Policy { reports_to_authors: :at_once })
+  expect report_texts(shown) == ["Sound. Ravi", "Too small"]
 }
 
 test "a screening applies to just that reviewer's earlier reports with that id" {
   misaddressed = screening(:withholding, rosa, "r3")
-  shown = view([report(ravi, "r3", "Sound"), withhold, misaddressed, decide], "Ann")
+  shown = view(reported + [report(ravi, "r3", "Sound"), withhold, misaddressed, decide], "Ann")
   expect shown.entries.map(entry => (entry.by.name, entry.text)) == [
     (:you, "Crows"),
     (:stand_in(1), "Too small"),
@@ -190,24 +174,28 @@ test "a screening applies to just that reviewer's earlier reports with that id" 
   ]
 
   again = report(ravi, "r1", "Sound")
-  expect reports([again, withhold, misaddressed, decide], "Ann") == ["Too small"]
-  expect reports([withhold, again, misaddressed, decide], "Ann") == ["Too small", "Sound"]
+  expect report_texts(view(reported + [again, withhold, misaddressed, decide], "Ann"))
+    == ["Too small"]
+  expect report_texts(view(reported + [withhold, again, misaddressed, decide], "Ann"))
+    == ["Too small", "Sound"]
 }
 
 test "a screening counts though its editor or its reviewer has recused" {
-  expect reports([did(ravi, :recusal), withhold, decide], "Ann") == ["Too small"]
-  expect reports([did(eve, :recusal), redact, did(ed, :decision(:revise))], "Ann")
-    == ["Sound", "Too small"]
+  expect report_texts(view(reported + [did(ravi, :recusal), withhold, decide], "Ann"))
+    == ["Too small"]
+
+  shown = view(reported + [did(eve, :recusal), redact, did(ed, :decision(:revise))], "Ann")
+  expect report_texts(shown) == ["Sound", "Too small"]
 }
 
 // The warnings of the events that follow the two reports.
 fn warnings_of(later: [Event], policy: Policy = Policy {}) -> List<Warning?> {
-  view(later, "Eve", policy).entries[reported.size..].map(entry => entry.warning)
+  view(reported + later, "Eve", policy).entries[reported.size..].map(entry => entry.warning)
 }
 
 test "an editor keeps a report as written, and gets the ids" {
-  expect view([redact, decide], "Eve").total == 9
-  expect printed([redact, decide], "Eve").ends_with("""
+  expect view(reported + [redact, decide], "Eve").total == 9
+  expect printed(view(reported + [redact, decide], "Eve")).ends_with("""
     5. 2027-01-05 Rosa (reviewer) agreed to review
     6. 2027-01-06 Ravi (reviewer) reported [r1]
        | Sound. Ravi
@@ -222,14 +210,16 @@ test "an editor keeps a report as written, and gets the ids" {
 
 test "nobody else gets an id or a warning, nor does an editor who has recused" {
   later = [redact, decide, withhold, screening(:withholding, ravi, "r9"), did(eve, :recusal)]
-  shown = view(later, each("Ann", "Ravi", "Rosa", "Eve"))
+  shown = view(reported + later, each("Ann", "Ravi", "Rosa", "Eve"))
   expect shown.entries.all(entry => entry.report_id is none and entry.warning is none)
 }
 
 test "an editor is warned of a screening that applies to no earlier report" {
   later = [report(ravi, "r3", "Sound"), withhold, screening(:withholding, rosa, "r3"), decide]
   expect warnings_of(later) == [none, none, :no_such_report, none]
-  expect printed([screening(:withholding, ravi, "r9"), report(ravi, "r9", "")], "Eve").ends_with("""
+
+  too_early = [screening(:withholding, ravi, "r9"), report(ravi, "r9", "")]
+  expect printed(view(reported + too_early, "Eve")).ends_with("""
     8. 2027-01-08 You withheld a report by Ravi (reviewer) [r9] (no such report)
     9. 2027-01-09 Ravi (reviewer) reported [r9]
     """)
@@ -238,7 +228,7 @@ test "an editor is warned of a screening that applies to no earlier report" {
 test "an editor is warned once the authors' moment has passed, even for a withheld report" {
   expect warnings_of([withhold, decide, redact, decide])
     == [none, none, :too_late_for_authors, none]
-  expect printed([decide, redact], "Eve").contains(
+  expect printed(view(reported + [decide, redact], "Eve")).contains(
     "\n9. 2027-01-09 You redacted a report by Ravi (reviewer) [r1] (too late for the authors)\n"
   )
 }
@@ -252,63 +242,58 @@ test "the authors' moment is the policy's" {
 test "a screening that's late for one report has the warning, and still counts for another" {
   later = [decide, report(ravi, "r1", "Still sound. Ravi"), redact, decide]
   expect warnings_of(later) == [none, none, :too_late_for_authors, none]
-  expect reports(later, "Ann") == ["Sound. Ravi", "Too small", "Sound"]
+  expect report_texts(view(reported + later, "Ann")) == ["Sound. Ravi", "Too small", "Sound"]
 }
 
-// The person's view, once these events have followed Ravi's report, before Rosa has any part.
-fn early_view(later: [Event], person: Text, policy: Policy = Policy {}) -> Page {
-  views.page(dated(one_report + later), policy, person)
-}
-
-fn invited_view(later: [Event], person: Text) -> Page {
-  early_view([sent(eve, :invitation, rosa)] + later, person)
-}
+const rosa_invited: List<Event> = one_report + [sent(eve, :invitation, rosa)]
 
 test "a redaction that's sent to the wrong reviewer has no text for them" {
   misaddressed = screening(:redaction, rosa, "r1", "Sound")
-  shown = invited_view([misaddressed], "Rosa")
+  shown = view(rosa_invited + [misaddressed], "Rosa")
   expect shown.total == 3
-  expect display.page_text(shown)
-    .ends_with("\n3. 2027-01-06 Eve (editor) redacted a report by You\n")
+  expect printed(shown).ends_with("\n3. 2027-01-06 Eve (editor) redacted a report by You")
 
-  entry = invited_view([misaddressed], "Eve").entries[5]
+  entry = view(rosa_invited + [misaddressed], "Eve").entries[5]
   expect entry.text == "Sound" and entry.warning == :no_such_report
-  expect invited_view([misaddressed, did(eve, :recusal)], "Eve").entries[2].text == "Sound"
+  expect view(rosa_invited + [misaddressed, did(eve, :recusal)], "Eve").entries[2].text == "Sound"
 }
 
 test "neither a later report nor a recusal gives a reviewer that text" {
   later = [screening(:withholding, rosa, "r1", "Signed"), report(rosa, "r1", "Too small")]
-  expect invited_view(later, "Rosa").entries[2].text == ""
-  expect invited_view(later + [did(rosa, :recusal)], "Rosa").entries.map(e => (e.kind, e.text))
+  expect view(rosa_invited + later, "Rosa").entries[2].text == ""
+
+  kept = view(rosa_invited + later + [did(rosa, :recusal)], "Rosa")
+  expect kept.entries.map(entry => (entry.kind, entry.text))
     == [(:invitation, ""), (:withholding, ""), (:report, "Too small"), (:recusal, "")]
 }
 
 test "a reviewer gets the text of a screening just if it has their report's id" {
   later = [redact, screening(:redaction, ravi, "r2", "Too small")]
-  expect invited_view(later, "Ravi").entries[4..].map(entry => entry.text) == ["Sound", ""]
-  expect invited_view(later + [did(ravi, :recusal)], "Ravi").entries[3..].map(entry => entry.text)
-    == ["Sound", "", ""]
+  expect texts(view(rosa_invited + later, "Ravi"))[4..] == ["Sound", ""]
+  expect texts(view(rosa_invited + later + [did(ravi, :recusal)], "Ravi"))[3..] == ["Sound", "", ""]
 }
 
 test "an id can't forge an entry" {
-  expect printed([report(ravi, "r3]\n9. a", "")], "Eve").ends_with("reported [r3]�9. a]")
+  expect printed(view(reported + [report(ravi, "r3]\n9. a", "")], "Eve"))
+    .ends_with("reported [r3]�9. a]")
 }
 
 const rosa_joins: List<Event> = [sent(eve, :invitation, rosa), did(rosa, :acceptance)]
 const open_reports = Policy { reports_to_other_reviewers: :at_once }
 
-// The name of the warning on the last of these events.
+// The name of the warning on the last of these events, which follow Ravi's report.
 fn last_warning(later: [Event], policy: Policy) -> Text {
-  warning = early_view(later, "Eve", policy).entries.last()?.warning else return "none"
+  warning = view(one_report + later, "Eve", policy).entries.last()?.warning else return "none"
   warning.name
 }
 
 test "an editor is warned that a screening is too late for the reviewers" {
-  expect display.page_text(early_view(rosa_joins + [withhold], "Eve", open_reports)).contains(
+  expect printed(view(one_report + rosa_joins + [withhold], "Eve", open_reports)).contains(
     "\n7. 2027-01-07 You withheld a report by Ravi (reviewer) [r1]"
       + " (too late for reviewers who had accepted)\n"
   )
-  expect early_view(rosa_joins + [withhold], "Rosa", open_reports).entries[3].text == "Sound. Ravi"
+  expect view(one_report + rosa_joins + [withhold], "Rosa", open_reports).entries[3].text
+    == "Sound. Ravi"
   expect last_warning(rosa_joins + [withhold], Policy {}) == "none"
 }
 

@@ -9,6 +9,7 @@ import ./blinded/samples {
 }
 import ./blinded/views
 import ./display
+import ./helpers { printed, view }
 
 const reviewed: List<Event> = [
   did(ann, :submission, "Crows"),
@@ -76,27 +77,27 @@ test "nothing is activity for someone who has recused, not even their own later 
   expect last_activity(history, "Ravi") == "2027-01-05"
 }
 
-// The second line of the person's view, with event N on day N.
+// The second line of the person's view.
 fn standing(events: [Event], person: Text, policy: Policy = Policy {}) -> Text {
-  display.page_text(views.page(dated(events), policy, person)).lines()[1]
+  printed(view(events, person, policy)).lines()[1]
 }
 
 const revise = did(ann, :revision)
-const accept = did(eve, :decision(:accept))
-const reject = did(eve, :decision(:reject))
+const accept_paper = did(eve, :decision(:accept))
+const reject_paper = did(eve, :decision(:reject))
 
 test "a revision puts the paper back under review, unless it has been accepted" {
   person = everyone()
   expect standing(sent_back, person) == "Awaiting revision, last activity 2027-01-05"
   expect standing(sent_back + [revise], person) == "Under review, last activity 2027-01-06"
-  expect standing(sent_back + [revise, accept, revise], person)
+  expect standing(sent_back + [revise, accept_paper, revise], person)
     == "Accepted, last activity 2027-01-08"
 }
 
 test "a revision doesn't undo a rejection, but a decision on appeal does" {
   person = everyone()
-  expect standing(reviewed + [reject, revise], person) == "Rejected, last activity 2027-01-06"
-  expect standing(reviewed + [reject, revise, decide], person)
+  expect standing(reviewed + [reject_paper, revise], person) == "Rejected, last activity 2027-01-06"
+  expect standing(reviewed + [reject_paper, revise, decide], person)
     == "Awaiting revision, last activity 2027-01-07"
 }
 
@@ -110,7 +111,7 @@ test "dates have no bearing on the status" {
 }
 
 test "the status follows the recorded order, though a reviewer catches up in another" {
-  history = [did(ann, :submission), reject] + reviewed[..3]
+  history = [did(ann, :submission), reject_paper] + reviewed[..3]
   expect standing(history, each("Ravi", "Eve")) == "Under review, last activity 2027-01-05"
 
   shown = views.page(history, Policy {}, "Ravi")
@@ -128,19 +129,19 @@ test "a revision needs no submission to give a status" {
 
 test "a decision that the policy hides doesn't reach a reviewer's status" {
   hiding = Policy { reviewers_see_decisions: false }
-  expect standing(reviewed + [reject], "Ravi", hiding) == "Last activity 2027-01-04"
-  expect standing(reviewed + [accept, revise], "Ravi", hiding) == "Last activity 2027-01-06"
+  expect standing(reviewed + [reject_paper], "Ravi", hiding) == "Last activity 2027-01-04"
+  expect standing(reviewed + [accept_paper, revise], "Ravi", hiding) == "Last activity 2027-01-06"
 }
 
 test "a reviewer's status takes in a decision only once they've accepted" {
-  invited = reviewed + [reject, sent(eve, :invitation, rosa)]
+  invited = reviewed + [reject_paper, sent(eve, :invitation, rosa)]
   expect standing(invited, "Rosa") == "Last activity 2027-01-06"
   expect standing(invited + [did(rosa, :acceptance)], "Rosa")
     == "Rejected, last activity 2027-01-07"
 }
 
 test "a reviewer who withdraws has no status, until they accept again" {
-  withdrawn = sent_back + [did(ravi, :decline), revise, reject]
+  withdrawn = sent_back + [did(ravi, :decline), revise, reject_paper]
   expect standing(withdrawn, "Ravi") == "Last activity 2027-01-06"
   expect standing(withdrawn + [did(ann, :submission)], "Ravi") == "Last activity 2027-01-06"
   expect standing(withdrawn + [did(ravi, :acceptance)], "Ravi")
@@ -158,14 +159,14 @@ test "a recused person has no status, whichever events they keep" {
 }
 
 test "a recused author has no status, rather than a false one" {
-  history = reviewed + [reject, did(ann, :recusal)]
+  history = reviewed + [reject_paper, did(ann, :recusal)]
   expect standing(history, "Ann") == "Last activity 2027-01-06"
   expect not json.encode(views.page(history, Policy {}, "Ann")).contains("status")
   expect views.page(history, Policy {}, each("Ravi", "Eve")).status == :rejected
 }
 
 test "a recused editor has no status, rather than their own overturned verdict" {
-  history = reviewed + [reject, did(eve, :recusal), did(ed, :decision(:accept))]
+  history = reviewed + [reject_paper, did(eve, :recusal), did(ed, :decision(:accept))]
   expect standing(history, "Eve") == "Last activity 2027-01-06"
   expect standing(history, "Ann") == "Accepted, last activity 2027-01-07"
 }
@@ -179,7 +180,7 @@ test "a reviewer has a status only from when they accept until they decline" {
 test "a reviewer who isn't shown decisions has no status, whether or not there's been one" {
   hiding = Policy { reviewers_see_decisions: false }
   expect standing(reviewed, "Ravi", hiding) == "Last activity 2027-01-04"
-  expect standing(reviewed + [reject], "Ravi", hiding) == "Last activity 2027-01-04"
-  expect standing(reviewed + [reject], each("Ann", "Eve"), hiding)
+  expect standing(reviewed + [reject_paper], "Ravi", hiding) == "Last activity 2027-01-04"
+  expect standing(reviewed + [reject_paper], each("Ann", "Eve"), hiding)
     == "Rejected, last activity 2027-01-05"
 }

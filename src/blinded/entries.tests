@@ -1,10 +1,10 @@
 import ./samples { abe, ann, did, ed, eve, ravi, reviewer, rosa, ruth, sent }
 
-fn names(visible: [Event], party: Party, policy: Policy = Policy {}) -> List<Name> {
+fn actor_names(visible: [Event], party: Party, policy: Policy = Policy {}) -> List<Name> {
   blind(visible, policy, Viewer { party, is_recused: false }).map(entry => entry.by.name)
 }
 
-const everyone: List<Event> = [
+const one_event_each: List<Event> = [
   did(ann, :submission),
   did(abe, :revision),
   did(rosa, :report),
@@ -13,19 +13,23 @@ const everyone: List<Event> = [
 ]
 
 test "an editor sees every name" {
-  expect names(everyone, ed) == [:real("Ann"), :real("Abe"), :real("Rosa"), :real("Ravi"), :you]
+  expect actor_names(one_event_each, ed)
+    == [:real("Ann"), :real("Abe"), :real("Rosa"), :real("Ravi"), :you]
 }
 
 test "an author sees no reviewer's name" {
-  expect names(everyone, ann) == [:you, :real("Abe"), :stand_in(1), :stand_in(2), :real("Ed")]
+  expect actor_names(one_event_each, ann)
+    == [:you, :real("Abe"), :stand_in(1), :stand_in(2), :real("Ed")]
 }
 
 test "a reviewer sees no author's name, and no other reviewer's" {
-  expect names(everyone, rosa) == [:stand_in(1), :stand_in(2), :you, :stand_in(1), :real("Ed")]
+  expect actor_names(one_event_each, rosa)
+    == [:stand_in(1), :stand_in(2), :you, :stand_in(1), :real("Ed")]
 }
 
 test "a policy can hide the editors' names" {
-  expect names(everyone, each(ann, rosa), Policy { editors_are_named: false })[4] == :stand_in(1)
+  expect actor_names(one_event_each, each(ann, rosa), Policy { editors_are_named: false })[4]
+    == :stand_in(1)
 }
 
 test "a person keeps their stand-in, whether they act or are written to" {
@@ -35,12 +39,12 @@ test "a person keeps their stand-in, whether they act or are written to" {
     did(ruth, :report),
     did(ravi, :report),
   ]
-  expect names(visible, ann) == [:real("Ed"), :stand_in(2), :stand_in(1), :stand_in(2)]
+  expect actor_names(visible, ann) == [:real("Ed"), :stand_in(2), :stand_in(1), :stand_in(2)]
 }
 
 test "an editor's report doesn't carry the name that's on their decision" {
   visible = [did(reviewer("Eve"), :report), did(eve, :decision(:reject))]
-  expect names(visible, ann) == [:stand_in(1), :real("Eve")]
+  expect actor_names(visible, ann) == [:stand_in(1), :real("Eve")]
 }
 
 test "a recused editor sees only stand-ins, and an entry keeps the rest of its event" {

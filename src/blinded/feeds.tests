@@ -1,11 +1,13 @@
-import ./samples { ann, did, ed, first_round, ravi, reviewer, rosa, ruth, sent, texts }
+import ./samples { ann, did, ed, first_round, ravi, reviewer, rosa, ruth, sent, outline }
 
 fn seen(history: [Event], person: Str, policy: Policy = Policy {}) -> Text {
   viewer = Viewer.find(history, person) else panic("the test's viewer is in its history")
-  texts(seen_by(history, policy, viewer).events)
+  outline(seen_by(history, policy, viewer).events)
 }
 
-test "an editor sees everything, in order" { expect seen(first_round, "Ed") == texts(first_round) }
+test "an editor sees everything, in order" {
+  expect seen(first_round, "Ed") == outline(first_round)
+}
 
 test "an author sees the reports only with a decision" {
   expect seen(first_round[..14], "Ann") == "paper add-abe"
@@ -68,6 +70,6 @@ test "a recused editor loses the review, and their successor has all of it" {
   history = first_round + [did(ed, :recusal, "conflict")]
   expect seen(history, "Ed")
     == "assign-ed ask-ruth ask-ravi ask-rosa nudge-ravi ed-aside verdict conflict"
-  expect seen(history, "Eve") == texts(history)
+  expect seen(history, "Eve") == outline(history)
   expect seen(history, "Ann") == seen(first_round, "Ann")
 }

@@ -1,6 +1,7 @@
 // Short ways to write events in tests.
 import time
 import ./events { Event, Kind, Party, Person, ReportId }
+import ./policies { Policy }
 
 pub fn author(person: Person) -> Party { Party { role: :author, person } }
 pub fn reviewer(person: Person) -> Party { Party { role: :reviewer, person } }
@@ -23,7 +24,7 @@ pub fn screening(kind: Kind, to: Party, report_id: ReportId, text: Str = "") -> 
 }
 
 // The tests tell events apart by their texts.
-pub fn texts(history: [Event]) -> Text { history.map(event => event.text).join(" ") }
+pub fn outline(history: [Event]) -> Text { history.map(event => event.text).join(" ") }
 
 pub const ann = author("Ann")
 pub const abe = author("Abe")
@@ -89,3 +90,5 @@ pub const decide = did(eve, :decision(:revise), "Dear Ann")
 // Ravi is the only reviewer so far, and has signed his report.
 pub const signed = report(ravi, "r1", "Sound. Ravi")
 pub const one_report: List<Event> = reported[..3] + [signed]
+
+pub const open_letters = Policy { reviewers_read_decision_letters: true }

@@ -1,5 +1,5 @@
 import ./samples {
-  abe, ann, author, did, ed, editor, eve, first_round, ravi, reviewer, rosa, sent, texts,
+  abe, ann, author, did, ed, editor, eve, first_round, ravi, reviewer, rosa, sent, outline,
 }
 
 fn active(party: Party) -> Viewer { Viewer { party, is_recused: false } }
@@ -58,6 +58,6 @@ test "a recused person keeps their own part, up to the first recusal" {
     sent(ed, :comment, ravi, "thanks"),
     did(ravi, :recusal, "again"),
   ]
-  expect texts(kept_after_recusal(history, ravi))
+  expect outline(kept_after_recusal(history, ravi))
     == "ask-ravi ravi-yes nudge-ravi ravi-report conflict"
 }

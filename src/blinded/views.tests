@@ -4,17 +4,17 @@ import ./samples {
 
 const policy = Policy {}
 
-fn outline(shown: Page) -> Text {
+fn numbered_texts(shown: Page) -> Text {
   shown.entries.map(entry => "{entry.number}:{entry.text}").join(" ")
 }
 
 test "numbers, totals and markers count only the viewer's own entries" {
   first = page(first_round, policy, "Ann", size: 4)
-  expect outline(first) == "1:paper 2:add-abe 3:rosa-report 4:ravi-report"
+  expect numbered_texts(first) == "1:paper 2:add-abe 3:rosa-report 4:ravi-report"
   expect first.total == 6 and first.has_more and "{first.next}" == "after-4"
 
   second = page(first_round, policy, "Ann", first.next, 4)
-  expect outline(second) == "5:verdict 6:second-draft"
+  expect numbered_texts(second) == "5:verdict 6:second-draft"
   expect second.total == 6 and not second.has_more
 }
 
@@ -25,7 +25,7 @@ test "a full page doesn't say that there's more when only hidden events follow" 
 test "the last page's marker finds what has been released since" {
   saved = page(first_round[..13], policy, "Ann").next
   expect page(first_round[..14], policy, "Ann", saved).entries.is_empty()
-  expect outline(page(first_round[..15], policy, "Ann", saved))
+  expect numbered_texts(page(first_round[..15], policy, "Ann", saved))
     == "3:rosa-report 4:ravi-report 5:verdict"
 }
 
@@ -40,7 +40,7 @@ test "a recused person can page through what they keep" {
   history = first_round + [did(ravi, :recusal, "conflict"), did(rosa, :report, "later")]
   first = page(history, policy, "Ravi", size: 4)
   expect first.is_recused and first.total == 5
-  expect outline(page(history, policy, "Ravi", first.next)) == "5:conflict"
+  expect numbered_texts(page(history, policy, "Ravi", first.next)) == "5:conflict"
 }
 
 test "a recusal that was made in another role is shown as the person's own" {
@@ -58,21 +58,22 @@ test "someone who is recused by becoming an author is told that it was they who 
 test "an author gets invitations and their replies with no text" {
   shown =
     page(signed_round, Policy { invitations_to_authors: each(:at_once, :after_decision) }, "Ann")
-  expect outline(shown) == "1:Crows 2: 3: 4: 5: 6:Sound 7:Please revise"
+  expect numbered_texts(shown) == "1:Crows 2: 3: 4: 5: 6:Sound 7:Please revise"
 }
 
 test "an editor, and the reviewer whom it's by or to, get the text of an invitation or a reply" {
   open = Policy { invitations_to_authors: :at_once }
-  expect outline(page(signed_round, open, "Ravi"))
+  expect numbered_texts(page(signed_round, open, "Ravi"))
     == "1:Crows 2:Dear Ravi 3:Gladly, Ravi 4:Sound 5:"
-  expect outline(page(signed_round, open, "Ruth")) == "1:Crows 2:Dear Ruth 3:Ask Ravi"
-  expect outline(page(signed_round, open, "Eve"))
+  expect numbered_texts(page(signed_round, open, "Ruth")) == "1:Crows 2:Dear Ruth 3:Ask Ravi"
+  expect numbered_texts(page(signed_round, open, "Eve"))
     == "1:Crows 2:Dear Ruth 3:Ask Ravi 4:Dear Ravi 5:Gladly, Ravi 6:Sound 7:Please revise"
 }
 
 test "someone else's marker shows only the viewer's own entries, or is refused" {
-  expect outline(page(first_round, policy, "Ann", page(first_round, policy, "Ed", size: 5).next))
-    == "6:second-draft"
+  expect numbered_texts(
+    page(first_round, policy, "Ann", page(first_round, policy, "Ed", size: 5).next)
+  ) == "6:second-draft"
   expect page(first_round, policy, "Ann", page(first_round, policy, "Ed").next) fails :stale_marker
 }
 
@@ -83,7 +84,8 @@ test "an outsider can't tell a history from an empty one" {
 
 test "the largest page size is just the rest of the view" {
   marker = Marker { entries_read: 5, is_recused: false }
-  expect outline(page(first_round, policy, "Ann", marker, Int.max_value())) == "6:second-draft"
+  expect numbered_texts(page(first_round, policy, "Ann", marker, Int.max_value()))
+    == "6:second-draft"
 }
 
 // Hiding the name from then on would tell the reviewers who the new author is.
