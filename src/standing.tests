@@ -127,13 +127,10 @@ test "a revision needs no submission to give a status" {
   expect standing([revise], "Ann") == "Under review, last activity 2027-01-01"
 }
 
-test "a decision that the policy hides doesn't reach a reviewer's status" {
-  hiding = Policy { reviewers_see_decisions: false }
-  expect standing(reviewed + [reject_paper], "Ravi", hiding) == "Last activity 2027-01-04"
-  expect standing(reviewed + [accept_paper, revise], "Ravi", hiding) == "Last activity 2027-01-06"
-}
+test "a reviewer has no status until they accept, and then it takes in earlier decisions" {
+  expect standing(reviewed[..2], "Ravi") == "Last activity 2027-01-02"
+  expect standing(reviewed[..3], "Ravi") == "Under review, last activity 2027-01-03"
 
-test "a reviewer's status takes in a decision only once they've accepted" {
   invited = reviewed + [reject_paper, sent(eve, :invitation, rosa)]
   expect standing(invited, "Rosa") == "Last activity 2027-01-06"
   expect standing(invited + [did(rosa, :acceptance)], "Rosa")
@@ -141,11 +138,22 @@ test "a reviewer's status takes in a decision only once they've accepted" {
 }
 
 test "a reviewer who withdraws has no status, until they accept again" {
+  expect standing(reviewed + [did(ravi, :decline)], "Ravi") == "Last activity 2027-01-05"
+
   withdrawn = sent_back + [did(ravi, :decline), revise, reject_paper]
   expect standing(withdrawn, "Ravi") == "Last activity 2027-01-06"
   expect standing(withdrawn + [did(ann, :submission)], "Ravi") == "Last activity 2027-01-06"
   expect standing(withdrawn + [did(ravi, :acceptance)], "Ravi")
     == "Rejected, last activity 2027-01-09"
+}
+
+test "a reviewer who isn't shown decisions has no status, whether or not there's been one" {
+  hiding = Policy { reviewers_see_decisions: false }
+  expect standing(reviewed, "Ravi", hiding) == "Last activity 2027-01-04"
+  expect standing(reviewed + [reject_paper], "Ravi", hiding) == "Last activity 2027-01-04"
+  expect standing(reviewed + [accept_paper, revise], "Ravi", hiding) == "Last activity 2027-01-06"
+  expect standing(reviewed + [reject_paper], each("Ann", "Eve"), hiding)
+    == "Rejected, last activity 2027-01-05"
 }
 
 test "a recused person has no status, whichever events they keep" {
@@ -158,29 +166,13 @@ test "a recused person has no status, whichever events they keep" {
     == "Last activity 2027-01-06"
 }
 
-test "a recused author has no status, rather than a false one" {
-  history = reviewed + [reject_paper, did(ann, :recusal)]
-  expect standing(history, "Ann") == "Last activity 2027-01-06"
-  expect not json.encode(views.page(history, Policy {}, "Ann")).contains("status")
-  expect views.page(history, Policy {}, each("Ravi", "Eve")).status == :rejected
-}
+test "a verdict that a recused person had, or made, gives a status only to the others" {
+  rejected = reviewed + [reject_paper, did(ann, :recusal)]
+  expect standing(rejected, "Ann") == "Last activity 2027-01-06"
+  expect not json.encode(view(rejected, "Ann")).contains("status")
+  expect view(rejected, each("Ravi", "Eve")).status == :rejected
 
-test "a recused editor has no status, rather than their own overturned verdict" {
-  history = reviewed + [reject_paper, did(eve, :recusal), did(ed, :decision(:accept))]
-  expect standing(history, "Eve") == "Last activity 2027-01-06"
-  expect standing(history, "Ann") == "Accepted, last activity 2027-01-07"
-}
-
-test "a reviewer has a status only from when they accept until they decline" {
-  expect standing(reviewed[..2], "Ravi") == "Last activity 2027-01-02"
-  expect standing(reviewed[..3], "Ravi") == "Under review, last activity 2027-01-03"
-  expect standing(reviewed + [did(ravi, :decline)], "Ravi") == "Last activity 2027-01-05"
-}
-
-test "a reviewer who isn't shown decisions has no status, whether or not there's been one" {
-  hiding = Policy { reviewers_see_decisions: false }
-  expect standing(reviewed, "Ravi", hiding) == "Last activity 2027-01-04"
-  expect standing(reviewed + [reject_paper], "Ravi", hiding) == "Last activity 2027-01-04"
-  expect standing(reviewed + [reject_paper], each("Ann", "Eve"), hiding)
-    == "Rejected, last activity 2027-01-05"
+  overturned = reviewed + [reject_paper, did(eve, :recusal), did(ed, :decision(:accept))]
+  expect standing(overturned, "Eve") == "Last activity 2027-01-06"
+  expect standing(overturned, "Ann") == "Accepted, last activity 2027-01-07"
 }
