@@ -1,4 +1,4 @@
-// These tests run the real main on a simulated machine.
+// These tests run the real main on a simulated machine. recusal.tests shares the helpers.
 import server/scenarios { CommandResult, run_command, start_command, write_file }
 import ./blinded/samples {
   ann, author, dated, decide, did, ed, editor, eve, ravi, redact, reported, reviewer, sent,
@@ -7,22 +7,24 @@ import ./blinded/samples {
 
 const crows: [u8] = embed "../examples/crows.json"
 
-fn with_tool(scene: fn()) {
+pub fn with_tool(scene: fn()) {
   scenarios.run(main, autostart: false, () => {
     write_file("crows", crows)
     scene()
   })
 }
 
-fn write_history(name: Str, events: [Event], policy: Policy = Policy {}) {
+pub fn write_history(name: Str, events: [Event], policy: Policy = Policy {}) {
   write_file(name, json.encode(Submission { policy, events }))
 }
 
-fn succeeded(lines: Str) -> CommandResult { CommandResult { stdout: lines + "\n" } }
+pub fn succeeded(lines: Str) -> CommandResult { CommandResult { stdout: lines + "\n" } }
 
-fn refused(exit_code: u8, message: Str) -> CommandResult {
+pub fn refused(exit_code: u8, message: Str) -> CommandResult {
   CommandResult { exit_code, stderr: "review-history: {message}\n" }
 }
+
+pub const stale = "that marker doesn't fit this person's view, so start again without it"
 
 test "an author's first reviewer is Reviewer 1, though two were invited before" with scenarios {
   with_tool(() => {
@@ -173,122 +175,6 @@ test "an author follows the search for reviewers, and reads none of their names"
     as_json = run_command("signed Ann --json")
     expect as_json.exit_code == 0 and as_json == run_command("unwritten Ann --json")
     expect not as_json.stdout.contains("Ruth") and not as_json.stdout.contains("Ravi")
-  })
-}
-
-fn signed_round_with(at: Int, events: [Event]) -> List<Event> {
-  signed_round[..at] + events + signed_round[at..]
-}
-
-const mistaken_invitation: List<Event> = [
-  sent(eve, :invitation, reviewer("Ann"), "Dear Ann"),
-  did(reviewer("Ann"), :recusal, "My own paper"),
-]
-
-const decided_view = """
-  Author's view, 3 events
-  Awaiting revision, last activity 2027-01-04
-  1. 2027-01-04 You submitted the paper
-     | Crows
-  2. 2027-01-04 Reviewer 1 reported
-     | Sound
-  3. 2027-01-04 Eve (editor) decided: revise
-     | Please revise
-  """
-
-const stale = "that marker doesn't fit this person's view, so start again without it"
-
-test "an author who recuses as an editor gets her decision, and editors see it all" with scenarios {
-  with_tool(() => {
-    events = [sent(eve, :assignment, editor("Ann")), did(editor("Ann"), :recusal)]
-    write_history("aside", signed_round_with(1, events))
-    expect run_command("aside Ann") == succeeded(decided_view)
-    expect run_command("aside Eve --after after-2 --size 1") == succeeded("""
-      Editor's view, 9 events
-      Awaiting revision, last activity 2027-01-04
-      3. 2027-01-04 Ann (editor) recused
-      More with --after after-3
-      """)
-  })
-}
-
-test "an author who recuses as a reviewer gets her decision, and her markers work" with scenarios {
-  with_tool(() => {
-    write_history("aside", signed_round_with(1, mistaken_invitation))
-    expect run_command("aside Ann") == succeeded(decided_view)
-    expect run_command("aside Ann --after after-1") == succeeded("""
-      Author's view, 3 events
-      Awaiting revision, last activity 2027-01-04
-      2. 2027-01-04 Reviewer 1 reported
-         | Sound
-      3. 2027-01-04 Eve (editor) decided: revise
-         | Please revise
-      """)
-    expect run_command("aside Ann --after recused-1") == refused(1, stale)
-  })
-}
-
-test "an author sees her invitation as a stranger's, and not her recusal from it" with scenarios {
-  with_tool(() => {
-    policy = Policy { invitations_to_authors: :at_once }
-    write_history("aside", signed_round_with(1, mistaken_invitation), policy)
-    expect run_command("aside Ann") == succeeded("""
-      Author's view, 8 events
-      Awaiting revision, last activity 2027-01-04
-      1. 2027-01-04 You submitted the paper
-         | Crows
-      2. 2027-01-04 Eve (editor) invited Reviewer 1
-      3. 2027-01-04 Eve (editor) invited Reviewer 2
-      4. 2027-01-04 Reviewer 2 declined to review
-      5. 2027-01-04 Eve (editor) invited Reviewer 3
-      6. 2027-01-04 Reviewer 3 agreed to review
-      7. 2027-01-04 Reviewer 3 reported
-         | Sound
-      8. 2027-01-04 Eve (editor) decided: revise
-         | Please revise
-      """)
-  })
-}
-
-test "only her recusal as an author closes an author's view" with scenarios {
-  with_tool(() => {
-    write_history("closed", signed_round_with(1, mistaken_invitation + [did(ann, :recusal)]))
-    expect run_command("closed Ann") == succeeded("""
-      Author's view (recused), 2 events
-      Last activity 2027-01-04
-      1. 2027-01-04 You submitted the paper
-         | Crows
-      2. 2027-01-04 You recused
-      """)
-    expect run_command("closed Ann --after after-1") == refused(1, stale)
-  })
-}
-
-test "an editor who joins the authors and then steps aside stays recused" with scenarios {
-  with_tool(() => {
-    events = [sent(eve, :assignment, ed), sent(ann, :coauthor, author("Ed")), did(ed, :recusal)]
-    write_history("closed", signed_round_with(1, events))
-    expect run_command("closed Ed") == succeeded("""
-      Editor's view (recused), 2 events
-      Last activity 2027-01-04
-      1. 2027-01-04 Editor 1 assigned You
-      2. 2027-01-04 Author 1 added You
-      """)
-  })
-}
-
-test "a reviewer who recuses as an editor is recused" with scenarios {
-  with_tool(() => {
-    write_history("closed", signed_round_with(5, [did(editor("Ravi"), :recusal)]))
-    expect run_command("closed Ravi") == succeeded("""
-      Reviewer's view (recused), 3 events
-      Last activity 2027-01-04
-      1. 2027-01-04 Editor 1 invited You
-         | Dear Ravi
-      2. 2027-01-04 You agreed to review
-         | Gladly, Ravi
-      3. 2027-01-04 You recused
-      """)
   })
 }
 
