@@ -2,40 +2,31 @@
 # Runs the built program, $PROGRAM, on long histories in which every report is screened. A search of
 # the held reports for each screening would take minutes.
 set -eu
+. "$(dirname "$0")/helpers.sh"
 
 # 100,000 reports all wait for one decision. Each is then redacted, and every second one withheld.
 # Rosa accepts last. With "one", every report is by one reviewer and has one id. With "repeats",
 # they have just 50,000 texts between them as well.
 history() {
-  awk -v sharing="$1" '
-    function event(kind, by, rest) {
-      printf ",{\"date\":\"2027-01-04\",\"kind\":%s,\"by\":%s%s}\n", kind, by, rest
-    }
+  write_history '
     function key(n) { return sharing == "many" ? n : 1 }
     function written(n) { return "secret " (sharing == "repeats" ? n % 50000 : n) }
-    function reviewer(n) { return "{\"role\":\"reviewer\",\"person\":\"rev" key(n) "\"}" }
-    function about(n, text) { return ",\"report_id\":\"id" key(n) "\",\"text\":\"" text "\"" }
-    BEGIN {
-      eve = "{\"role\":\"editor\",\"person\":\"Eve\"}"
-      print "{\"events\":[{\"date\":\"2027-01-04\",\"kind\":\"submission\","
-      print "\"by\":{\"role\":\"author\",\"person\":\"Ann\"}}"
-      for (n = 1; n <= 100000; n++) event("\"report\"", reviewer(n), about(n, written(n)))
+    function reviewer(n) { return party("reviewer", "rev" key(n)) }
+    function about(n, words) { return ",\"report_id\":\"id" key(n) "\"" text(words) }
+    function events() {
+      event("submission", ann)
+      for (n = 1; n <= 100000; n++) event("report", reviewer(n), about(n, written(n)))
       for (n = 1; n <= 100000; n++) {
-        event("\"redaction\"", eve, ",\"to\":" reviewer(n) about(n, "Fine " n))
-        if (n % 2 == 1) event("\"withholding\"", eve, ",\"to\":" reviewer(n) about(n, "secret"))
+        event("redaction", eve, to(reviewer(n)) about(n, "Fine " n))
+        if (n % 2 == 1) event("withholding", eve, to(reviewer(n)) about(n, "secret"))
       }
-      event("{\"decision\":\"revise\"}", eve, ",\"text\":\"Dear Ann\"")
-      event("\"acceptance\"", "{\"role\":\"reviewer\",\"person\":\"Rosa\"}", "")
-      event("\"withholding\"", eve, ",\"to\":" reviewer(2) about(2, "secret"))
-      print "]}"
-    }'
+      event("revise", eve, text("Dear Ann"))
+      event("acceptance", rosa)
+      event("withholding", eve, to(reviewer(2)) about(2, "secret"))
+    }' -v sharing="$1"
 }
 
 view() { timeout 30 "$PROGRAM" "$1" "$2" > "$2"; }
-
-expect_line() {
-  grep -qxF -- "$2" "$1" || { echo "expected the line '$2' in $1"; exit 1; }
-}
 
 history many > many.json
 for person in Ann Rosa Eve; do view many.json "$person"; done

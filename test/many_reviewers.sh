@@ -1,29 +1,22 @@
 #!/bin/sh
-# Runs the built program, $PROGRAM, on a history far longer than any real one.
+# Runs the built program, $PROGRAM, on a history with far more reviewers than any real one, and
+# checks that each role's view is whole and that what's hidden makes no difference to it.
 set -eu
+. "$(dirname "$0")/helpers.sh"
 
 # 50,000 reviewers are each invited, accept, report and comment, with a decision after every tenth.
-awk 'function event(kind, by, rest) {
-       printf ",{\"date\":\"2027-01-04\",\"kind\":%s,\"by\":%s%s}\n", kind, by, rest
-     }
-     BEGIN {
-       eve = "{\"role\":\"editor\",\"person\":\"Eve\"}"
-       print "{\"events\":[{\"date\":\"2027-01-04\",\"kind\":\"submission\","
-       print "\"by\":{\"role\":\"author\",\"person\":\"Ann\"}}"
-       for (n = 1; n <= 50000; n++) {
-         reviewer = "{\"role\":\"reviewer\",\"person\":\"rev" n "\"}"
-         event("\"invitation\"", eve, ",\"to\":" reviewer)
-         event("\"acceptance\"", reviewer, "")
-         event("\"report\"", reviewer, ",\"text\":\"Fine.\"")
-         event("\"comment\"", reviewer, ",\"text\":\"secret\"")
-         if (n % 10 == 0) event("{\"decision\":\"revise\"}", eve, "")
-       }
-       print "]}"
-     }' > long.json
-
-expect_line() {
-  grep -qxF -- "$2" "$1" || { echo "expected the line '$2' in $1"; exit 1; }
-}
+write_history '
+  function events() {
+    event("submission", ann)
+    for (n = 1; n <= 50000; n++) {
+      reviewer = party("reviewer", "rev" n)
+      event("invitation", eve, to(reviewer))
+      event("acceptance", reviewer)
+      event("report", reviewer, text("Fine."))
+      event("comment", reviewer, text("secret"))
+      if (n % 10 == 0) event("revise", eve)
+    }
+  }' > long.json
 
 "$PROGRAM" long.json Eve > editor
 expect_line editor "Editor's view, 205,001 events"
