@@ -11,7 +11,7 @@ import ./proofs/letters { is_closed_letter, read_alike }
 import ./proofs/swaps { Swap }
 import ./screenings { is_stray }
 import ./viewers { Viewer }
-import ./warnings { Ledger, Warning, warning_for }
+import ./warnings { WarningFinder, Warning, warning_for }
 
 // A role's stand-ins count from 1, in the order in which this viewer first sees them. So one
 // viewer's "Reviewer 1" may be another's "Reviewer 2".
@@ -86,7 +86,7 @@ internal fn blind(visible: [Event], policy: Policy, viewer: Viewer) -> List<Entr
   claim every at, entry in result { is_entry_for(entry, visible, at, policy, viewer) }
 
   gets_ids = viewer.party.role == :editor and not viewer.is_recused
-  var cast = Cast {}, ledger = Ledger(), own = OwnReports {}, entries = List<Entry>()
+  var cast = Cast {}, warning_finder = WarningFinder(), own = OwnReports {}, entries = List<Entry>()
   for at, event in visible {
     invariant entries.size == at
     invariant every i, entry in entries { is_entry_for(entry, visible, i, policy, viewer) }
@@ -95,12 +95,12 @@ internal fn blind(visible: [Event], policy: Policy, viewer: Viewer) -> List<Entr
     }
 
     invariant own.covers(visible[..at], viewer.party)
-    invariant if gets_ids { ledger.covers(visible[..at]) }
+    invariant if gets_ids { warning_finder.covers(visible[..at]) }
 
     proof a_miss_is_exact(own, visible, at, viewer.party)
     proof {
       if gets_ids {
-        warnings.warning_is_exact(ledger, event, visible[..at], policy)
+        warnings.warning_is_exact(warning_finder, event, visible[..at], policy)
       }
     }
 
@@ -115,11 +115,11 @@ internal fn blind(visible: [Event], policy: Policy, viewer: Viewer) -> List<Entr
       to,
       text: if has_text { event.text } else { "" },
       report_id: if gets_ids { event.report_id } else { none },
-      warning: if gets_ids { ledger.warning(event, policy) } else { none },
+      warning: if gets_ids { warning_finder.warning(event, policy) } else { none },
     })
 
     own.add(event, viewer.party)
-    if gets_ids { ledger.add(visible, at) }
+    if gets_ids { warning_finder.add(visible, at) }
   }
 
   entries

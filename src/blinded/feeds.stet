@@ -6,7 +6,7 @@ part proofs/feeds, proofs/sources, proofs/statuses, proofs/strays, proofs/twins,
 import ./events { Event, Party }
 import ./policies { Access, Policy }
 import ./proofs/swaps { Swap }
-import ./repeats { Reports, are_copies, is_repeat, is_repeated }
+import ./repeats { RepeatFinder, are_copies, is_repeat, has_repeats }
 import ./screenings { Screenings, is_stray, last_screening, screened, screens }
 import ./statuses { Status, next_status, status_by, status_of }
 import ./viewers { Viewer, kept_after_recusal, kept_events, recuses }
@@ -49,7 +49,7 @@ type Feed {
   // These are held until a decision, and then wait along with it.
   sealed: List<Int> = [],
   screenings: Screenings = Screenings(),
-  reports: Reports = Reports(),
+  repeats: RepeatFinder = RepeatFinder(),
 }
 
 fn Feed.add(edit self, history: [Event], at: Int, policy: Policy, viewer: Viewer) {
@@ -67,8 +67,7 @@ fn Feed.add(edit self, history: [Event], at: Int, policy: Policy, viewer: Viewer
 
   // Editors get every report, and a writer gets their own. Nobody else gets a repeat.
   if viewer.party.role != :editor {
-    is_new = @reports.add(history, at)
-    if not is_new and event.by != viewer.party { return }
+    if @repeats.next_is_repeat(history, at) and event.by != viewer.party { return }
   }
 
   match policy.access(viewer.party, event) {
@@ -142,7 +141,7 @@ internal spec fn is_withheld(history: [Event], at: Int, policy: Policy, viewer: 
 }
 
 // The event at this position, with the text of the redaction that counts for this viewer, if any.
-internal spec fn as_received(history: [Event], at: Int, policy: Policy, viewer: Viewer) -> Event {
+internal spec fn as_redacted(history: [Event], at: Int, policy: Policy, viewer: Viewer) -> Event {
   require 0 <= at < history.size
 
   match screening_of(history, at, policy, viewer) {

@@ -27,7 +27,7 @@ pub proof fn hidden_events_leave_no_trace(
   after: Marker?,
   size: PageSize,
 ) {
-  require 0 <= at < history.size, purged == history.without(at), not is_repeated(history, at)
+  require 0 <= at < history.size, purged == history.without(at), not has_repeats(history, at)
   require if Viewer.find(history, person) is some(viewer) {
     not may_see(history, at, policy, viewer) and not settles_a_report(history, at, policy, viewer)
   }
@@ -57,7 +57,7 @@ pub proof fn screening_rewrites_the_past(
   spec person = viewer.party.person
 
   require 0 <= at < history.size, Viewer.find(history, person) == viewer
-  require not is_repeat(history, at), not is_repeated(history, at)
+  require not is_repeat(history, at), not has_repeats(history, at)
   require screening_of(history, at, policy, viewer) is some(i) and match history[i].kind {
     :withholding => as_if == history.without(at)
     else => as_if
@@ -120,7 +120,7 @@ pub proof fn authors_get_the_same_reports(
   require not one.is_recused, not other.is_recused
 
   claim may_see(history, at, policy, one) == may_see(history, at, policy, other)
-  claim as_received(history, at, policy, one) == as_received(history, at, policy, other)
+  claim as_redacted(history, at, policy, one) == as_redacted(history, at, policy, other)
 
   feeds.authors_are_alike(history, at, policy, one, other)
 }
@@ -194,7 +194,7 @@ pub proof fn only_permitted_events_are_shown(
       and Viewer.find(history, person) is some(viewer) {
     every entry in shown.entries {
       at = sources(history, policy, viewer)[entry.number - 1]
-      tells_of(entry, as_read(history, at, policy, viewer), policy, viewer)
+      tells_of(entry, as_redacted_or_blanked(history, at, policy, viewer), policy, viewer)
         and may_see(history, at, policy, viewer)
     }
   }
@@ -214,10 +214,10 @@ pub proof fn only_permitted_events_are_shown(
 }
 
 // A reviewer gets no text with a screening that applies to no report.
-spec fn as_read(history: [Event], at: Int, policy: Policy, viewer: Viewer) -> Event {
+spec fn as_redacted_or_blanked(history: [Event], at: Int, policy: Policy, viewer: Viewer) -> Event {
   require 0 <= at < history.size
 
-  event = as_received(history, at, policy, viewer)
+  event = as_redacted(history, at, policy, viewer)
   if is_stray(history, at, viewer.party) { Event { ..event, text: "" } } else { event }
 }
 
@@ -260,7 +260,7 @@ pub proof fn permitted_events_are_shown_once(
     is_permutation(places, permitted)
       and shown.entries.size == permitted.size
       and every i, entry in shown.entries {
-        tells_of(entry, as_read(history, places[i], policy, viewer), policy, viewer)
+        tells_of(entry, as_redacted_or_blanked(history, places[i], policy, viewer), policy, viewer)
       }
   }
 

@@ -12,7 +12,7 @@ pub proof fn confidential_events_stay_hidden(
 ) {
   claim if page(history, policy, person, after, size) returns shown and not shown.is_recused {
     every entry in shown.entries {
-      is_own(entry, shown.role) or match shown.role {
+      is_by_or_to_you(entry, shown.role) or match shown.role {
         :editor => true
         :author => is_for_authors(entry.kind, policy)
         :reviewer => is_for_reviewers(entry.kind, policy)
@@ -36,7 +36,7 @@ pub proof fn confidential_events_stay_hidden(
   }
 }
 
-spec fn is_own(entry: Entry, role: Role) -> Bool {
+spec fn is_by_or_to_you(entry: Entry, role: Role) -> Bool {
   you = Mention { role, name: :you }
   entry.by == you or entry.to == you
 }
@@ -344,7 +344,9 @@ pub proof fn a_reviewer_has_to_accept(
   claim if page(history, policy, person, after, size) returns shown
       and shown.role == :reviewer
       and not shown.is_recused {
-    every entry in shown.entries { is_own(entry, shown.role) or entry.kind == :submission }
+    every entry in shown.entries {
+      is_by_or_to_you(entry, shown.role) or entry.kind == :submission
+    }
   }
 
   if Viewer.find(history, person) is some(viewer) {
@@ -420,7 +422,7 @@ pub proof fn a_name_needs_a_public_role(
   other: Person,
 ) {
   claim if page(history, policy, person, after, size) returns shown
-      and shown.entries.any(entry => names(entry, other)) {
+      and shown.entries.any(entry => gives_real_name(entry, other)) {
     shown.role == :editor
       or (policy.editors_are_named and appears_as(history, other, :editor))
       or (shown.role == :author and appears_as(history, other, :author))
@@ -435,7 +437,7 @@ spec fn mentions(entry: Entry) -> [Mention] {
   if entry.to is some(to) { [entry.by, to] } else { [entry.by] }
 }
 
-spec fn names(entry: Entry, person: Person) -> Bool {
+spec fn gives_real_name(entry: Entry, person: Person) -> Bool {
   entry.by.name == :real(person) or entry.to?.name == :real(person)
 }
 
@@ -507,7 +509,7 @@ pub proof fn a_conflict_of_interest_closes_the_review(
   claim if page(history, policy, person, after, size) returns shown and shown.is_recused {
     every entry in shown.entries {
       if entry.number < shown.total {
-        is_own(entry, shown.role)
+        is_by_or_to_you(entry, shown.role)
       } else {
         any event in history {
           tells_of(entry, event, policy, viewer_of(shown, person))

@@ -10,25 +10,26 @@ fn as_written(event: Event) -> Written? {
   Written { reviewer: event.by.person, id: try event.report_id, text: event.text }
 }
 
-// The reports that have been recorded so far.
-internal type Reports { written: Set<Written> }
+// Remembers the reports so far, in order to tell when one is recorded again.
+internal type RepeatFinder { written: Set<Written> }
 
-internal fn Reports.new() -> Reports {
+internal fn RepeatFinder.new() -> RepeatFinder {
   claim result.covers([])
 
-  Reports { written: Set() }
+  RepeatFinder { written: Set() }
 }
 
-// Returns false if the event at this position is a repeat.
-internal fn Reports.add(edit self, history: [Event], at: Int) -> Bool {
+// Moves on to the event at this position, and returns whether it's a repeat.
+internal fn RepeatFinder.next_is_repeat(edit self, history: [Event], at: Int) -> Bool {
   from history
 
   proved require 0 <= at < history.size, @covers(history[..at])
 
   claim @covers(history[..at + 1])
-  claim result == not is_repeat(history, at)
+  claim result == is_repeat(history, at)
 
-  @written.add(as_written(history[at]) else return true)
+  report = as_written(history[at]) else return false
+  not @written.add(report)
 }
 
 // Whether these are one report, recorded twice. The code mustn't share this.
@@ -41,18 +42,19 @@ internal spec fn are_copies(one: Event, other: Event) -> Bool {
     and one.text == other.text
 }
 
+// Whether the event at this position is a later copy of a report.
 internal spec fn is_repeat(history: [Event], at: Int) -> Bool {
   0 <= at < history.size and any i in 0..at { are_copies(history[i], history[at]) }
 }
 
 // Whether the event at this position is a report's first copy, and there's another.
-internal spec fn is_repeated(history: [Event], at: Int) -> Bool {
+internal spec fn has_repeats(history: [Event], at: Int) -> Bool {
   0 <= at < history.size
     and not is_repeat(history, at)
     and any i in at + 1..history.size { are_copies(history[at], history[i]) }
 }
 
-internal spec fn Reports.covers(self, history: [Event]) -> Bool {
+internal spec fn RepeatFinder.covers(self, history: [Event]) -> Bool {
   every report: Written {
     @written.has(report) == any event in history { as_written(event) == report }
   }

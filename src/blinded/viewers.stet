@@ -49,10 +49,10 @@ internal fn Viewer.recognizes(self, party: Party) -> Bool {
 internal spec fn is_first_to_name(history: [Event], at: Int, person: Person) -> Bool {
   require 0 <= at < history.size
 
-  names(history[at], person) and every i in 0..at { not names(history[i], person) }
+  is_party_to(person, history[at]) and every i in 0..at { not is_party_to(person, history[i]) }
 }
 
-spec fn names(event: Event, person: Person) -> Bool {
+spec fn is_party_to(person: Person, event: Event) -> Bool {
   event.by.person == person or event.to?.person == person
 }
 

@@ -6,14 +6,14 @@ import time
 import ./entries { Entry, Mention, blind }
 import ./events { Event, Kind, Party, Person, Role }
 import ./feeds {
-  as_received, gets_status, is_withheld, may_see, screening_of, seen_by, settles_a_report, sources,
+  as_redacted, gets_status, is_withheld, may_see, screening_of, seen_by, settles_a_report, sources,
   status_seen, visible, visible_status,
 }
 import ./markers { Marker }
 import ./policies { Policy }
 import ./proofs/letters { are_twins, differ_only_in_letters, is_closed_letter }
 import ./proofs/swaps { Swap }
-import ./repeats { are_copies, is_repeat, is_repeated }
+import ./repeats { are_copies, is_repeat, has_repeats }
 import ./screenings { is_stray, screens }
 import ./statuses { Status, status_by }
 import ./viewers { Viewer }

@@ -6,21 +6,21 @@ import ./screenings { ReportKey, report_key, screens }
 
 pub type Warning = no_such_report | too_late_for_authors | too_late_for_reviewers
 
-// What the events so far say about reports.
-internal type Ledger {
+// Remembers the reports and decisions so far, in order to tell when a screening misses its mark.
+internal type WarningFinder {
   // Of the reports with one key, the first is the first to go out, so only its position matters.
   first: Map<ReportKey, Int>,
   // A decision has followed the reports before this position.
   decided_until: Int,
 }
 
-internal fn Ledger.new() -> Ledger {
+internal fn WarningFinder.new() -> WarningFinder {
   claim result.covers([])
 
-  Ledger { first: Map(), decided_until: 0 }
+  WarningFinder { first: Map(), decided_until: 0 }
 }
 
-internal fn Ledger.add(edit self, history: [Event], at: Int) {
+internal fn WarningFinder.add(edit self, history: [Event], at: Int) {
   proved require 0 <= at < history.size, @covers(history[..at])
 
   claim @covers(history[..at + 1])
@@ -33,7 +33,7 @@ internal fn Ledger.add(edit self, history: [Event], at: Int) {
   if event.kind is :decision(_) { @decided_until = at }
 }
 
-internal fn Ledger.warning(self, event: Event, policy: Policy) -> Warning? {
+internal fn WarningFinder.warning(self, event: Event, policy: Policy) -> Warning? {
   if not is_screening(event.kind) { return none }
   first = @first.get(try report_key(event)) else return :no_such_report
   is_decided = first < @decided_until
@@ -86,7 +86,7 @@ spec fn is_followed_by_decision(history: [Event], at: Int) -> Bool {
   any i, later in history { i > at and later.kind is :decision(_) }
 }
 
-internal spec fn Ledger.covers(self, history: [Event]) -> Bool {
+internal spec fn WarningFinder.covers(self, history: [Event]) -> Bool {
   is_sound = every key, at in @first {
     0 <= at < history.size and history[at].kind == :report and report_key(history[at]) == key
   }
@@ -102,8 +102,13 @@ internal spec fn Ledger.covers(self, history: [Event]) -> Bool {
     and @decided_until == (history.find_last_where(event => event.kind is :decision(_)) else 0)
 }
 
-internal proof fn warning_is_exact(ledger: Ledger, event: Event, earlier: [Event], policy: Policy) {
-  require ledger.covers(earlier)
+internal proof fn warning_is_exact(
+  finder: WarningFinder,
+  event: Event,
+  earlier: [Event],
+  policy: Policy,
+) {
+  require finder.covers(earlier)
 
-  claim ledger.warning(event, policy) == warning_for(event, earlier, policy)
+  claim finder.warning(event, policy) == warning_for(event, earlier, policy)
 }

@@ -15,7 +15,7 @@ spec fn delivered(history: [Event], places: [Int], policy: Policy, viewer: Viewe
   at = places.last() else return []
   earlier = delivered(history, places[..places.size - 1], policy, viewer)
   if not (0 <= at < history.size) or is_withheld(history, at, policy, viewer) { return earlier }
-  earlier + [as_received(history, at, policy, viewer)]
+  earlier + [as_redacted(history, at, policy, viewer)]
 }
 
 // What someone gets who catches up with them now.
@@ -34,7 +34,7 @@ spec fn Feed.matches(self, history: [Event], policy: Policy, viewer: Viewer) -> 
     and has_no_submission(history, @waiting, @searched)
     and @sealed == places.sealed
     and @screenings.covers(history)
-    and (viewer.party.role == :editor or @reports.covers(history))
+    and (viewer.party.role == :editor or @repeats.covers(history))
 }
 
 spec fn is_submission(history: [Event], at: Int) -> Bool {

@@ -10,7 +10,7 @@ internal proof fn hidden_event_is_ignored(
 ) {
   require 0 <= at < history.size, not may_see(history, at, policy, viewer)
   require not settles_a_report(history, at, policy, viewer)
-  require viewer.is_recused or not is_repeated(history, at)
+  require viewer.is_recused or not has_repeats(history, at)
 
   claim visible(history, policy, viewer) == visible(history.without(at), policy, viewer)
   claim visible_status(history, policy, viewer)
@@ -71,7 +71,7 @@ proof fn kept_ignores(history: [Event], at: Int, party: Party) {
 spec fn is_idle(history: [Event], gap: Int, policy: Policy, viewer: Party) -> Bool {
   0 <= gap < history.size
     and access_at(history, gap, policy, viewer) != :direct
-    and not is_repeated(history, gap)
+    and not has_repeats(history, gap)
     and not (releases(history[gap], policy, viewer) and is_engaged_since(history, gap, viewer))
 }
 

@@ -53,7 +53,7 @@ spec fn are_from(
   viewer: Viewer,
 ) -> Bool {
   events.size == places.size and every i, at in places {
-    0 <= at < history.size and events[i] == as_received(history, at, policy, viewer)
+    0 <= at < history.size and events[i] == as_redacted(history, at, policy, viewer)
   }
 }
 

@@ -34,13 +34,13 @@ proof fn stray_is_exact(history: [Event], i: Int, policy: Policy, viewer: Viewer
 // Whether all that comes before one of the viewer's own events was recorded before it.
 spec fn keeps_order(history: [Event], places: [Int], viewer: Party) -> Bool {
   every i, at in places {
-    if is_own(history, at, viewer) {
+    if involves_at(history, at, viewer) {
       every k in 0..i { places[k] < at }
     }
   }
 }
 
-spec fn is_own(history: [Event], at: Int, viewer: Party) -> Bool {
+spec fn involves_at(history: [Event], at: Int, viewer: Party) -> Bool {
   0 <= at < history.size and history[at].involves(viewer)
 }
 
@@ -68,10 +68,10 @@ proof fn own_places_rise(history: [Event], viewer: Party) {
 proof fn shown_keep_order(history: [Event], policy: Policy, viewer: Party) {
   spec places = places_after(history, policy, viewer)
   claim keeps_order(history, places.shown, viewer)
-  claim every at in places.waiting { not is_own(history, at, viewer) }
-  claim every at in places.submissions { not is_own(history, at, viewer) }
-  claim every at in places.others { not is_own(history, at, viewer) }
-  claim every at in places.sealed { not is_own(history, at, viewer) }
+  claim every at in places.waiting { not involves_at(history, at, viewer) }
+  claim every at in places.submissions { not involves_at(history, at, viewer) }
+  claim every at in places.others { not involves_at(history, at, viewer) }
+  claim every at in places.sealed { not involves_at(history, at, viewer) }
 
   if history.size > 0 {
     earlier = history[..history.size - 1]

@@ -44,7 +44,7 @@ spec fn arrives_alike(
   require 0 <= at < one.size, one.size == other.size
 
   has_one_text =
-    as_received(one, at, policy, viewer).text == as_received(other, at, policy, viewer).text
+    as_redacted(one, at, policy, viewer).text == as_redacted(other, at, policy, viewer).text
   is_withheld(one, at, policy, viewer) == is_withheld(other, at, policy, viewer)
     and if may_see(one, at, policy, viewer) {
       is_closed =
