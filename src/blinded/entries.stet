@@ -5,11 +5,11 @@ part proofs/entries
 
 import json { Json }
 import time
-import ./events { Event, Kind, Party, Person, ReportId, Role, is_screening }
+import ./closed_texts { ClosedTextFinder, has_closed_text, is_stray }
+import ./events { Event, Kind, Party, Person, ReportId, Role }
+import ./feeds { are_twins }
 import ./policies { Policy }
-import ./proofs/letters { is_closed_letter, read_alike }
 import ./proofs/swaps { Swap }
-import ./screenings { is_stray }
 import ./viewers { Viewer }
 import ./warnings { WarningFinder, Warning, warning_for }
 
@@ -56,37 +56,13 @@ internal fn knows_names(viewer: Viewer, role: Role, policy: Policy) -> Bool {
   }
 }
 
-// Invitations greet a reviewer by name, and replies are signed or suggest a colleague. A decision
-// greets an author.
-fn gets_text(viewer: Viewer, kind: Kind, policy: Policy) -> Bool {
-  match viewer.party.role {
-    :author => kind is not :invitation | :acceptance | :decline
-    :reviewer => kind is not :decision(_) or policy.reviewers_read_decision_letters
-    :editor => true
-  }
-}
-
-// The ids of the reports that the viewer has written so far. Their view has all of those, in order.
-type OwnReports { ids: Set<ReportId> = Set() }
-
-fn OwnReports.add(edit self, event: Event, viewer: Party) {
-  if event.kind == :report and event.by == viewer and event.report_id is some(id) { @ids.add(id) }
-}
-
-// A screening that's to the viewer and finds none of them may hold someone else's report.
-fn OwnReports.are_missed_by(self, event: Event, viewer: Party) -> Bool {
-  is_screening(event.kind)
-    and event.to == viewer
-    and event.report_id is some(id)
-    and not @ids.has(id)
-}
-
 internal fn blind(visible: [Event], policy: Policy, viewer: Viewer) -> List<Entry> {
   claim result.size == visible.size
   claim every at, entry in result { is_entry_for(entry, visible, at, policy, viewer) }
 
   gets_ids = viewer.party.role == :editor and not viewer.is_recused
-  var cast = Cast {}, warning_finder = WarningFinder(), own = OwnReports {}, entries = List<Entry>()
+  var cast = Cast {}, warning_finder = WarningFinder(), text_finder = ClosedTextFinder()
+  var entries = List<Entry>()
   for at, event in visible {
     invariant entries.size == at
     invariant every i, entry in entries { is_entry_for(entry, visible, i, policy, viewer) }
@@ -94,10 +70,9 @@ internal fn blind(visible: [Event], policy: Policy, viewer: Viewer) -> List<Entr
       cast.people(role) == strangers(visible[..at], role, policy, viewer)
     }
 
-    invariant own.covers(visible[..at], viewer.party)
+    invariant text_finder.covers(visible[..at], viewer.party)
     invariant if gets_ids { warning_finder.covers(visible[..at]) }
 
-    proof a_miss_is_exact(own, visible, at, viewer.party)
     proof {
       if gets_ids {
         warnings.warning_is_exact(warning_finder, event, visible[..at], policy)
@@ -106,19 +81,18 @@ internal fn blind(visible: [Event], policy: Policy, viewer: Viewer) -> List<Entr
 
     by = cast.mention(event.by, policy, viewer)
     to = if event.to is some(party) { cast.mention(party, policy, viewer) } else { none }
-    has_text = gets_text(viewer, event.kind, policy) and not own.are_missed_by(event, viewer.party)
+    is_closed = text_finder.next_is_closed(visible, at, policy, viewer.party)
     entries.push(Entry {
       number: at + 1,
       date: event.date,
       kind: event.kind,
       by,
       to,
-      text: if has_text { event.text } else { "" },
+      text: if is_closed { "" } else { event.text },
       report_id: if gets_ids { event.report_id } else { none },
       warning: if gets_ids { warning_finder.warning(event, policy) } else { none },
     })
 
-    own.add(event, viewer.party)
     if gets_ids { warning_finder.add(visible, at) }
   }
 

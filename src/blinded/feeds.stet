@@ -3,11 +3,12 @@
 // report is screened as it joins, so no later redaction or withholding can change it.
 part proofs/feeds, proofs/sources, proofs/statuses, proofs/strays, proofs/twins, proofs/removals
 
+import ./closed_texts { is_stray }
 import ./events { Event, Party }
 import ./policies { Access, Policy }
 import ./proofs/swaps { Swap }
 import ./repeats { RepeatFinder, are_copies, is_repeat, has_repeats }
-import ./screenings { Screenings, is_stray, last_screening, screened, screens }
+import ./screenings { Screenings, last_screening, screened, screens }
 import ./statuses { Status, next_status, status_by, status_of }
 import ./viewers { Viewer, kept_after_recusal, kept_events, recuses }
 

@@ -194,7 +194,7 @@ pub proof fn only_permitted_events_are_shown(
       and Viewer.find(history, person) is some(viewer) {
     every entry in shown.entries {
       at = sources(history, policy, viewer)[entry.number - 1]
-      tells_of(entry, as_redacted_or_blanked(history, at, policy, viewer), policy, viewer)
+      tells_of(entry, as_redacted_or_blanked(history, at, policy, viewer), viewer)
         and may_see(history, at, policy, viewer)
     }
   }
@@ -213,24 +213,25 @@ pub proof fn only_permitted_events_are_shown(
   }
 }
 
-// A reviewer gets no text with a screening that applies to no report.
+// The event at this position as it was redacted for the viewer, or with no text if that's closed.
 spec fn as_redacted_or_blanked(history: [Event], at: Int, policy: Policy, viewer: Viewer) -> Event {
   require 0 <= at < history.size
 
   event = as_redacted(history, at, policy, viewer)
-  if is_stray(history, at, viewer.party) { Event { ..event, text: "" } } else { event }
+  is_closed = has_closed_text(history, at, policy, viewer.party)
+  if is_closed { Event { ..event, text: "" } } else { event }
 }
 
-spec fn tells_of(entry: Entry, event: Event, policy: Policy, viewer: Viewer) -> Bool {
+// Whether the entry has the event's date, kind and text, and its mentions stand for the event's
+// people.
+spec fn tells_of(entry: Entry, event: Event, viewer: Viewer) -> Bool {
   to_fits = match (entry.to, event.to) {
     (some(mention), some(to)) => stands_for(mention, to, viewer)
     (none, none) => true
     else => false
   }
 
-  // A letter that's closed to the viewer has no text, and every other text is the event's.
-  text = if is_closed_letter(event.kind, viewer.party.role, policy) { "" } else { event.text }
-  is_copy = entry.date == event.date and entry.kind == event.kind and entry.text == text
+  is_copy = entry.date == event.date and entry.kind == event.kind and entry.text == event.text
   is_copy and stands_for(entry.by, event.by, viewer) and to_fits
 }
 
@@ -260,7 +261,7 @@ pub proof fn permitted_events_are_shown_once(
     is_permutation(places, permitted)
       and shown.entries.size == permitted.size
       and every i, entry in shown.entries {
-        tells_of(entry, as_redacted_or_blanked(history, places[i], policy, viewer), policy, viewer)
+        tells_of(entry, as_redacted_or_blanked(history, places[i], policy, viewer), viewer)
       }
   }
 

@@ -94,7 +94,7 @@ pub proof fn no_report_is_read_early(
 
 // Whatever an invitation or a reply says, an author's answer is the same. So no greeting, signature
 // or suggestion of a colleague can tell them who a reviewer is.
-pub proof fn letters_tell_an_author_nothing(
+pub proof fn invitations_and_replies_tell_an_author_nothing(
   history: [Event],
   reworded: [Event],
   policy: Policy,
@@ -102,7 +102,10 @@ pub proof fn letters_tell_an_author_nothing(
   after: Marker?,
   size: PageSize,
 ) {
-  require differ_only_in_letters(history, reworded)
+  require are_twins(history, reworded)
+  require every at, event in history {
+    event.kind is :invitation | :acceptance | :decline or event == reworded[at]
+  }
 
   claim if page(history, policy, person) returns first and first.role == :author {
     answer(history, policy, person, after, size) == answer(reworded, policy, person, after, size)
@@ -320,7 +323,7 @@ pub proof fn editors_miss_nothing(
       and shown.role == :editor
       and not shown.is_recused {
     shown.total == history.size and every entry in shown.entries {
-      tells_of(entry, history[entry.number - 1], policy, viewer_of(shown, person))
+      tells_of(entry, history[entry.number - 1], viewer_of(shown, person))
         and every mention in mentions(entry) { mention.name is not :stand_in(_) }
     }
   }
@@ -512,7 +515,7 @@ pub proof fn a_conflict_of_interest_closes_the_review(
         is_by_or_to_you(entry, shown.role)
       } else {
         any event in history {
-          tells_of(entry, event, policy, viewer_of(shown, person))
+          tells_of(entry, event, viewer_of(shown, person))
             and is_conflict(event, person, shown.role)
         }
       }

@@ -1,6 +1,6 @@
 // To screen a report is to redact or withhold it. This module matches screenings with reports
 // through an index, so a long history takes one pass however many of them there are.
-import ./events { Event, Party, Person, ReportId, is_screening }
+import ./events { Event, Person, ReportId, is_screening }
 
 internal data ReportKey { reviewer: Person, id: ReportId }
 
@@ -50,14 +50,6 @@ internal spec fn screens(screening: Event, report: Event) -> Bool {
     and report.kind == :report
     and screening.to == report.by
     and screening.report_id == report.report_id
-}
-
-// Whether the event at this position is a screening that's to the viewer and applies to no report.
-internal spec fn is_stray(history: [Event], at: Int, viewer: Party) -> Bool {
-  0 <= at < history.size
-    and history[at].kind is :redaction | :withholding
-    and history[at].to == viewer
-    and every i in 0..at { not screens(history[at], history[i]) }
 }
 
 internal spec fn screened(history: [Event], at: Int) -> Event? {

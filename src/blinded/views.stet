@@ -3,18 +3,18 @@ part guarantees, harms, proofs/views
 
 import json { Json }
 import time
+import ./closed_texts { has_closed_text }
 import ./entries { Entry, Mention, blind }
 import ./events { Event, Kind, Party, Person, Role }
 import ./feeds {
-  as_redacted, gets_status, is_withheld, may_see, screening_of, seen_by, settles_a_report, sources,
-  status_seen, visible, visible_status,
+  are_twins, as_redacted, gets_status, is_withheld, may_see, screening_of, seen_by,
+  settles_a_report, sources, status_seen, visible, visible_status,
 }
 import ./markers { Marker }
 import ./policies { Policy }
-import ./proofs/letters { are_twins, differ_only_in_letters, is_closed_letter }
 import ./proofs/swaps { Swap }
 import ./repeats { are_copies, is_repeat, has_repeats }
-import ./screenings { is_stray, screens }
+import ./screenings { screens }
 import ./statuses { Status, status_by }
 import ./viewers { Viewer }
 

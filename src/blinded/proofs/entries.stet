@@ -12,9 +12,7 @@ internal spec fn is_entry_for(
 
   event = events[at]
   so_far = events[..at + 1]
-  is_closed =
-    is_closed_letter(event.kind, viewer.party.role, policy) or is_stray(events, at, viewer.party)
-  text = if is_closed { "" } else { event.text }
+  text = if has_closed_text(events, at, policy, viewer.party) { "" } else { event.text }
   is_copy = entry.date == event.date and entry.kind == event.kind and entry.text == text
   by_fits = is_mention_of(
     entry.by,
@@ -82,20 +80,6 @@ spec fn Cast.people(self, role: Role) -> [Text] {
   }
 }
 
-spec fn OwnReports.covers(self, events: [Event], viewer: Party) -> Bool {
-  every id: ReportId {
-    @ids.has(id) == any event in events {
-      event.kind == :report and event.by == viewer and event.report_id == id
-    }
-  }
-}
-
-proof fn a_miss_is_exact(own: OwnReports, events: [Event], at: Int, viewer: Party) {
-  require 0 <= at < events.size, own.covers(events[..at], viewer)
-
-  claim own.are_missed_by(events[at], viewer) == is_stray(events, at, viewer)
-}
-
 // A recused viewer knows no names, whatever the policy.
 internal proof fn recused_ignore_policy(
   events: [Event],
@@ -118,14 +102,24 @@ internal proof fn recused_ignore_policy(
   }
 }
 
-// Ids and closed letters make no difference to the entries of a viewer who doesn't get them.
-internal proof fn blind_ignores_letters(
+// Whether two lists of events are the same apart from ids, and from texts that are closed to this
+// viewer.
+spec fn read_alike(one: [Event], other: [Event], policy: Policy, viewer: Party) -> Bool {
+  are_twins(one, other) and every at, event in one {
+    is_closed = has_closed_text(one, at, policy, viewer)
+    is_closed == has_closed_text(other, at, policy, viewer)
+      and (is_closed or event.text == other[at].text)
+  }
+}
+
+// Ids and closed texts make no difference to the entries of a viewer who doesn't get them.
+internal proof fn blind_ignores_ids_and_closed_texts(
   events: [Event],
   reworded: [Event],
   policy: Policy,
   viewer: Viewer,
 ) {
-  require read_alike(events, reworded, viewer.party, policy)
+  require read_alike(events, reworded, policy, viewer.party)
   require viewer.party.role != :editor or viewer.is_recused
 
   claim blind(events, policy, viewer) == blind(reworded, policy, viewer)

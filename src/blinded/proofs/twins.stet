@@ -1,6 +1,17 @@
 // Compares two histories of one length, which differ in their texts, ids or other people's names.
 part of feeds
 
+// Whether two histories are the same apart from texts and ids.
+internal spec fn are_twins(one: [Event], other: [Event]) -> Bool {
+  one.size == other.size and every at, event in one {
+    twin = other[at]
+    event.date == twin.date
+      and event.kind == twin.kind
+      and event.by == twin.by
+      and event.to == twin.to
+  }
+}
+
 // Whether two histories agree in all that decides when an event is due to this viewer.
 internal spec fn run_alike(one: [Event], other: [Event], viewer: Party) -> Bool {
   one.size == other.size and every at, event in one {

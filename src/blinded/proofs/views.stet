@@ -26,7 +26,7 @@ proof fn twins_get_one_answer(
   feeds.sources_are_exact(other, policy, viewer)
   feeds.strays_are_exact(one, policy, viewer)
   feeds.strays_are_exact(other, policy, viewer)
-  entries.blind_ignores_letters(
+  entries.blind_ignores_ids_and_closed_texts(
     visible(one, policy, viewer),
     visible(other, policy, viewer),
     policy,
@@ -47,9 +47,7 @@ spec fn arrives_alike(
     as_redacted(one, at, policy, viewer).text == as_redacted(other, at, policy, viewer).text
   is_withheld(one, at, policy, viewer) == is_withheld(other, at, policy, viewer)
     and if may_see(one, at, policy, viewer) {
-      is_closed =
-        is_closed_letter(one[at].kind, viewer.party.role, policy) or is_stray(one, at, viewer.party)
-      is_stray(one, at, viewer.party) == is_stray(other, at, viewer.party)
-        and (is_closed or has_one_text)
+      is_closed = has_closed_text(one, at, policy, viewer.party)
+      is_closed == has_closed_text(other, at, policy, viewer.party) and (is_closed or has_one_text)
     }
 }
