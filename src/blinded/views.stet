@@ -6,10 +6,7 @@ import time
 import ./closed_texts { has_closed_text }
 import ./entries { Entry, Mention, blind }
 import ./events { Event, Kind, Party, Person, Role }
-import ./feeds {
-  are_twins, as_redacted, gets_status, is_withheld, may_see, screening_of, seen_by,
-  settles_a_report, sources, status_seen, visible, visible_status,
-}
+import ./feeds { are_twins, seen_by, sources, visible, visible_status }
 import ./markers { Marker }
 import ./policies { Policy }
 import ./proofs/swaps { Swap }
@@ -17,6 +14,9 @@ import ./repeats { are_copies, is_repeat, has_repeats }
 import ./screenings { screens }
 import ./statuses { Status, status_by }
 import ./viewers { Viewer }
+import ./visibility {
+  as_redacted, gets_status, is_withheld, may_see, screening_of, settles_a_report, status_seen,
+}
 
 pub type PageSize = Int where it >= 1
 
