@@ -24,12 +24,13 @@ pub Policy is Json
 // decline one, and other viewers always are.
 internal type Access =
   | denied
-  | direct         // at once
-  | when_engaged   // as soon as the viewer is engaged
-  | after_release  // as soon as the viewer is shown a later decision
+  | direct           // at once
+  | unless_declined  // at once, or after a decline, with the next invitation or acceptance
+  | when_engaged     // as soon as the viewer is engaged
+  | after_release    // as soon as the viewer is shown a later decision
 
 // This looks at one event alone, so that no hidden event can affect another's access. The feed
-// then keeps back repeats, and submissions from a reviewer who has declined.
+// then keeps back repeats.
 internal fn Policy.access(self, viewer: Party, event: Event) -> Access {
   spec is_bystander = viewer.role != :editor and event.by != viewer and event.to != viewer
 
@@ -62,7 +63,7 @@ internal fn Policy.access(self, viewer: Party, event: Event) -> Access {
   is_author = viewer.role == :author
   timing: Timing = match event.kind {
     // Someone who is invited needs the paper in order to answer.
-    :submission => return :direct
+    :submission => return :unless_declined
     :revision => :at_once
     :coauthor => if is_author { :at_once } else { :hidden }
     :invitation | :acceptance | :decline => if is_author {
@@ -85,7 +86,7 @@ internal fn Policy.access(self, viewer: Party, event: Event) -> Access {
 // README.md's table of who sees what, for authors and reviewers. The code mustn't share any of it.
 spec fn bystander_access(policy: Policy, role: Role, kind: Kind) -> Access {
   match (role, kind) {
-    (_, :submission) => :direct
+    (_, :submission) => :unless_declined
     (_, :revision) | (:author, :coauthor | :decision(_)) => :when_engaged
     (:author, :invitation | :acceptance | :decline) => timed(policy.invitations_to_authors)
     (:author, :report) => timed(policy.reports_to_authors)

@@ -99,28 +99,29 @@ internal spec fn is_due(history: [Event], at: Int, policy: Policy, viewer: Viewe
   match access_at(history, at, policy, party) {
     :denied => false
     :direct => true
+    :unless_declined => not has_declined(history[..at], party)
+      or is_engaged_since(history, at, party)
+      or any i in at + 1..history.size { invites(history[i], party) }
     :when_engaged => is_engaged_since(history, at, party)
-      or (history[at].kind == :submission
-        and any i in at + 1..history.size { invites(history[i], party) })
     :after_release => any i in at + 1..history.size {
       releases(history[i], policy, party) and is_engaged_since(history, i, party)
     }
   }
 }
 
-// The policy's access, less what the earlier events rule out. Only editors and its writer get a
-// repeat, and a submission is held from a reviewer who has declined.
+// The policy's access, except that only editors and its writer get a repeat.
 internal spec fn access_at(history: [Event], at: Int, policy: Policy, viewer: Party) -> Access {
   require 0 <= at < history.size
 
   event = history[at]
   if is_repeat(history, at) and viewer.role != :editor and event.by != viewer { return :denied }
-  if event.kind == :submission and has_declined(history[..at], viewer) { return :when_engaged }
   policy.access(viewer, event)
 }
 
 // Whether the viewer has declined, with no invitation or acceptance since.
 internal spec fn has_declined(history: [Event], viewer: Party) -> Bool {
+  claim if result { not is_engaged(history, viewer) }
+
   last = history.last() else return false
   if last.by == viewer and last.kind == :decline { return true }
   if invites(last, viewer) or (last.by == viewer and last.kind == :acceptance) { return false }

@@ -27,22 +27,37 @@ spec fn all_screened(history: [Event], places: [Int]) -> [Event] {
 
 spec fn Feed.matches(self, history: [Event], policy: Policy, viewer: Viewer) -> Bool {
   places = places_after(history, policy, viewer.party)
-  @is_engaged == is_engaged(history, viewer.party)
-    and @has_declined == has_declined(history, viewer.party)
+  (@stance == :engaged) == is_engaged(history, viewer.party)
+    and (@stance == :declined) == has_declined(history, viewer.party)
     and @shown == visible(history, policy, viewer)
-    and @waiting == places.waiting
-    and has_no_submission(history, @waiting, @searched)
+    and is_sorted_out(history, @waiting, @submissions)
+    and in_turn(@waiting, @submissions) == places.waiting
     and @sealed == places.sealed
+    and (every at in @sealed { not is_submission(history, at) })
     and @screenings.covers(history)
     and (viewer.party.role == :editor or @repeats.covers(history))
 }
 
-spec fn is_submission(history: [Event], at: Int) -> Bool {
-  0 <= at < history.size and history[at].kind == :submission
+// A feed's waiting events, with each held submission in its place among them.
+spec fn in_turn(waiting: [Int], submissions: [HeldSubmission]) -> [Int] {
+  last = submissions.last() else return waiting
+  ahead = last.waiting_ahead
+  if not (0 <= ahead <= waiting.size) { return [] }
+  in_turn(waiting[..ahead], submissions[..submissions.size - 1]) + [last.at] + waiting[ahead..]
 }
 
-spec fn has_no_submission(history: [Event], places: [Int], end: Int) -> Bool {
-  0 <= end <= places.size and every i in 0..end { not is_submission(history, places[i]) }
+// Whether each event is in the right one of a feed's two lists, and the submissions are in order.
+spec fn is_sorted_out(history: [Event], waiting: [Int], submissions: [HeldSubmission]) -> Bool {
+  (every at in waiting { 0 <= at < history.size and not is_submission(history, at) })
+    and every i, submission in submissions {
+      is_submission(history, submission.at)
+        and 0 <= submission.waiting_ahead <= waiting.size
+        and every k in 0..i { submissions[k].waiting_ahead <= submission.waiting_ahead }
+    }
+}
+
+spec fn is_submission(history: [Event], at: Int) -> Bool {
+  0 <= at < history.size and history[at].kind == :submission
 }
 
 spec fn submissions_in(history: [Event], places: [Int]) -> [Int] {
@@ -53,26 +68,45 @@ spec fn others_in(history: [Event], places: [Int]) -> [Int] {
   places.filter(at => not is_submission(history, at))
 }
 
-proof fn nothing_to_send(history: [Event], places: [Int]) {
+proof fn none_is_a_submission(history: [Event], places: [Int]) {
   require every at in places { not is_submission(history, at) }
 
   claim submissions_in(history, places).size == 0 and others_in(history, places) == places
 }
 
-proof fn waiting_is_sorted_out(earlier: [Event], history: [Event], policy: Policy, viewer: Viewer) {
-  require earlier.is_prefix_of(history)
+proof fn turns_sort_out(history: [Event], waiting: [Int], submissions: [HeldSubmission]) {
+  require is_sorted_out(history, waiting, submissions)
 
-  spec places = places_after(earlier, policy, viewer.party)
-  claim places.submissions == submissions_in(history, places.waiting)
-  claim places.others == others_in(history, places.waiting)
-  claim every at in places.sealed { not is_submission(history, at) }
+  spec held = in_turn(waiting, submissions)
+  claim submissions_in(history, held) == submissions.map(submission => submission.at)
+  claim others_in(history, held) == waiting
 
-  if earlier.size > 0 {
-    waiting_is_sorted_out(earlier[..earlier.size - 1], history, policy, viewer)
-    before = places_after(earlier[..earlier.size - 1], policy, viewer.party)
-    nothing_to_send(history, before.sealed)
-    nothing_to_send(history, before.others)
+  if submissions.last() is some(last) {
+    turns_sort_out(history, waiting[..last.waiting_ahead], submissions[..submissions.size - 1])
+    none_is_a_submission(history, waiting[last.waiting_ahead..])
+  } else {
+    none_is_a_submission(history, waiting)
   }
+}
+
+// The waiting events that no submission follows come last.
+proof fn turn_is_next(history: [Event], waiting: [Int], submissions: [HeldSubmission], done: Int) {
+  require 0 <= done <= waiting.size
+  require if submissions.last() is some(last) { 0 <= last.waiting_ahead <= done }
+
+  spec earlier = in_turn(waiting[..done], submissions)
+  claim in_turn(waiting, submissions) == earlier + waiting[done..]
+  claim all_screened(history, in_turn(waiting, submissions))
+    == all_screened(history, earlier) + all_screened(history, waiting[done..])
+
+  screened_in_parts(history, earlier, waiting[done..])
+}
+
+proof fn screened_in_parts(history: [Event], first: [Int], rest: [Int]) {
+  claim all_screened(history, first + rest)
+    == all_screened(history, first) + all_screened(history, rest)
+
+  if rest.size > 0 { screened_in_parts(history, first, rest[..rest.size - 1]) }
 }
 
 // Once an event is due it stays so, and no later screening counts for it.
@@ -145,8 +179,7 @@ proof fn delivered_is_screened(
   }
 }
 
-// The last event adds itself if it's direct, and then whatever an engaged viewer was waiting for,
-// or just the submissions if it's an invitation.
+// The last event adds itself if it's direct, and then whatever the viewer's stance lets through.
 proof fn visible_takes_a_step(history: [Event], policy: Policy, viewer: Viewer) {
   require history.size > 0, not viewer.is_recused
 
@@ -154,8 +187,7 @@ proof fn visible_takes_a_step(history: [Event], policy: Policy, viewer: Viewer) 
   spec before = places_after(history[..at], policy, viewer.party)
   spec is_direct = access_at(history, at, policy, viewer.party) == :direct
   spec waiting = before.waiting + newly_waiting(history, before.sealed, policy, viewer.party)
-  spec papers = if invites(history[at], viewer.party) { before.submissions } else { [] }
-  spec joining = if is_engaged(history, viewer.party) { waiting } else { papers }
+  spec joining = let_through(history, waiting, viewer.party)
   spec own = if is_direct { [history[at]] } else { [] }
   claim visible(history, policy, viewer)
     == visible(history[..at], policy, viewer) + own + all_screened(history, joining)
@@ -202,15 +234,6 @@ internal proof fn stays_declined(history: [Event], declined_at: Int, viewer: Par
   if declined_at < history.size - 1 {
     stays_declined(history[..history.size - 1], declined_at, viewer)
   }
-}
-
-// Authors and editors never hold up their own view.
-internal proof fn only_reviewers_decline(history: [Event], viewer: Party) {
-  require viewer.role != :reviewer
-
-  claim is_engaged(history, viewer) and not has_declined(history, viewer)
-
-  if history.size > 0 { only_reviewers_decline(history[..history.size - 1], viewer) }
 }
 
 internal proof fn editor_gets_all(history: [Event], policy: Policy, viewer: Viewer) {

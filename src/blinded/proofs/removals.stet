@@ -20,6 +20,8 @@ internal proof fn hidden_event_is_ignored(
     kept_ignores(history, at, viewer.party)
   } else {
     if gets_status(history, policy, viewer) { status_ignores(history, at) }
+    prove is_idle(history, at, policy, viewer.party)
+    stance_ignores(history, at, viewer.party)
     places_ignore(history, at, policy, viewer.party)
     only_shown_are_due(history, policy, viewer)
     delivered_ignores(
@@ -84,35 +86,83 @@ spec fn all_moved(places: [Int], gap: Int) -> [Int] {
   places.filter(at => at != gap).map(at => moved(at, gap))
 }
 
-// The two feeds differ only in that event, and in what they still hold back.
+// Whether the two feeds differ only in the event at `gap`. If that's a decision that the viewer has
+// yet to get, they may also differ in which reports are still sealed.
+spec fn differ_by_gap(history: [Event], gap: Int, policy: Policy, viewer: Party) -> Bool {
+  require 0 <= gap < history.size
+
+  full = places_after(history, policy, viewer)
+  purged = places_after(history.without(gap), policy, viewer)
+  purged.shown == all_moved(full.shown, gap)
+    and submissions_in(history.without(gap), purged.waiting)
+      == all_moved(submissions_in(history, full.waiting), gap)
+    and if not releases(history[gap], policy, viewer) {
+      purged.waiting == all_moved(full.waiting, gap)
+        and purged.sealed == all_moved(full.sealed, gap)
+    }
+}
+
 proof fn places_ignore(history: [Event], gap: Int, policy: Policy, viewer: Party) {
   require is_idle(history, gap, policy, viewer)
 
-  spec full = places_after(history, policy, viewer)
-  spec purged = places_after(history.without(gap), policy, viewer)
-  claim is_engaged(history.without(gap), viewer) == is_engaged(history, viewer)
-  claim purged.shown == all_moved(full.shown, gap)
-  claim purged.submissions == all_moved(full.submissions, gap)
-  claim if not releases(history[gap], policy, viewer) {
-    purged.waiting == all_moved(full.waiting, gap)
-      and purged.others == all_moved(full.others, gap)
-      and purged.sealed == all_moved(full.sealed, gap)
-  }
+  claim differ_by_gap(history, gap, policy, viewer)
 
   earlier = history[..history.size - 1]
   if gap < earlier.size {
-    prove history.without(gap)[..earlier.size - 1] == earlier.without(gap)
     idle_before(history, gap, policy, viewer)
     places_ignore(earlier, gap, policy, viewer)
-    last_access_ignores(history, gap, policy, viewer)
+    step_ignores(history, gap, policy, viewer)
   } else {
-    prove history.without(gap) == earlier
-    before = places_after(earlier, policy, viewer)
-    earlier_stay_put(before.shown, gap)
-    earlier_stay_put(before.waiting, gap)
-    earlier_stay_put(before.submissions, gap)
-    earlier_stay_put(before.others, gap)
-    earlier_stay_put(before.sealed, gap)
+    last_is_ignored(history, policy, viewer)
+  }
+}
+
+proof fn last_is_ignored(history: [Event], policy: Policy, viewer: Party) {
+  spec gap = history.size - 1
+
+  require is_idle(history, gap, policy, viewer)
+
+  claim differ_by_gap(history, gap, policy, viewer)
+
+  prove history.without(gap) == history[..gap]
+  before = places_after(history[..gap], policy, viewer)
+  submissions_take_a_step(history, policy, viewer)
+  earlier_stay_put(before.shown, gap)
+  earlier_stay_put(before.waiting, gap)
+  earlier_stay_put(submissions_in(history[..gap], before.waiting), gap)
+  earlier_stay_put(before.sealed, gap)
+  if not has_declined(history[..gap], viewer) { none_is_a_submission(history, before.waiting) }
+  if not releases(history[gap], policy, viewer) {
+    waiting = places_after(history, policy, viewer).waiting
+    prove waiting == before.waiting or waiting == before.waiting + [gap]
+  }
+}
+
+proof fn step_ignores(history: [Event], gap: Int, policy: Policy, viewer: Party) {
+  spec earlier = history[..history.size - 1]
+
+  require is_idle(history, gap, policy, viewer), gap < earlier.size
+  require differ_by_gap(earlier, gap, policy, viewer)
+
+  claim differ_by_gap(history, gap, policy, viewer)
+
+  purged = history.without(gap)
+  prove purged[..purged.size - 1] == earlier.without(gap)
+  last_access_ignores(history, gap, policy, viewer)
+  stance_ignores(history, gap, viewer)
+  submissions_take_a_step(history, policy, viewer)
+  submissions_take_a_step(purged, policy, viewer)
+  if access_at(history, earlier.size, policy, viewer) != :denied {
+    waiting = all_waiting(history, policy, viewer)
+    purged_waiting = all_waiting(purged, policy, viewer)
+    prove submissions_in(purged, purged_waiting) == all_moved(submissions_in(history, waiting), gap)
+    prove if not releases(history[gap], policy, viewer) {
+      purged_waiting == all_moved(waiting, gap)
+    }
+
+    others_ignore(history, gap, waiting)
+    prove let_through(purged, purged_waiting, viewer)
+      == all_moved(let_through(history, waiting, viewer), gap)
   }
 }
 
@@ -129,17 +179,30 @@ proof fn last_access_ignores(history: [Event], gap: Int, policy: Policy, viewer:
 
   claim access_at(history.without(gap), at - 1, policy, viewer)
     == access_at(history, at, policy, viewer)
-
-  decline_ignores(history[..at], gap, viewer)
 }
 
-proof fn decline_ignores(history: [Event], gap: Int, viewer: Party) {
+proof fn stance_ignores(history: [Event], gap: Int, viewer: Party) {
   require 0 <= gap < history.size, not history[gap].involves(viewer)
 
+  claim is_engaged(history.without(gap), viewer) == is_engaged(history, viewer)
   claim has_declined(history.without(gap), viewer) == has_declined(history, viewer)
 
   earlier = history[..history.size - 1]
-  if gap < earlier.size { decline_ignores(earlier, gap, viewer) }
+  if gap < earlier.size { stance_ignores(earlier, gap, viewer) }
+}
+
+proof fn others_ignore(history: [Event], gap: Int, places: [Int]) {
+  require 0 <= gap < history.size
+
+  claim others_in(history.without(gap), all_moved(places, gap))
+    == all_moved(others_in(history, places), gap)
+
+  if places.last() is some(at) {
+    rest = places[..places.size - 1]
+    others_ignore(history, gap, rest)
+    prove all_moved(places, gap)
+      == all_moved(rest, gap) + if at == gap { [] } else { [moved(at, gap)] }
+  }
 }
 
 proof fn earlier_stay_put(places: [Int], gap: Int) {

@@ -91,51 +91,46 @@ proof fn own_places_fit(history: [Event], party: Party) {
   if history.size > 0 { own_places_fit(history[..history.size - 1], party) }
 }
 
-// Where a feed has each event. `shown` has the reports that were due but withheld, too.
-spec data Places {
-  shown: List<Int>,
-  waiting: List<Int> = [],
-  // These two split `waiting`, as an invitation would.
-  submissions: List<Int> = [],
-  others: List<Int> = [],
-  sealed: List<Int>,
-}
+// Where a feed has each event. `shown` has the reports that were due but withheld, too, and
+// `waiting` has the held submissions, each in its turn.
+spec data Places { shown: List<Int>, waiting: List<Int>, sealed: List<Int> }
 
 spec fn places_after(history: [Event], policy: Policy, viewer: Party) -> Places {
   claim if is_engaged(history, viewer) { result.waiting.size == 0 }
+  claim if not has_declined(history, viewer) {
+    every at in result.waiting { not is_submission(history, at) }
+  }
+
   claim result.shown.size + result.waiting.size + result.sealed.size <= history.size
-  claim result.submissions.size + result.others.size == result.waiting.size
   claim every at in result.shown { 0 <= at < history.size }
   claim every at in result.waiting { 0 <= at < history.size }
-  claim every at in result.submissions { 0 <= at < history.size }
-  claim every at in result.others { 0 <= at < history.size }
-  claim every at in result.sealed { 0 <= at < history.size }
+  claim every at in result.sealed { 0 <= at < history.size and not is_submission(history, at) }
 
-  last = history.last() else return Places { shown: [], sealed: [] }
+  last = history.last() else return Places { shown: [], waiting: [], sealed: [] }
   at = history.size - 1
   before = places_after(history[..at], policy, viewer)
   access = access_at(history, at, policy, viewer)
   if access == :denied { return before }
 
   shown = if access == :direct { before.shown + [at] } else { before.shown }
-  added = newly_waiting(history, before.sealed, policy, viewer)
-  waiting = before.waiting + added
+  waiting = before.waiting + newly_waiting(history, before.sealed, policy, viewer)
   held = if access == :after_release { before.sealed + [at] } else { before.sealed }
-  sealed = if releases(last, policy, viewer) { [] } else { held }
-  if is_engaged(history, viewer) {
-    Places { shown: shown + waiting, sealed }
-  } else if invites(last, viewer) {
-    Places {
-      shown: shown + before.submissions,
-      waiting: before.others,
-      others: before.others,
-      sealed,
-    }
-  } else if last.kind == :submission {
-    Places { ..before, shown, waiting, submissions: before.submissions + added }
-  } else {
-    Places { ..before, shown, waiting, others: before.others + added, sealed }
+  Places {
+    shown: shown + let_through(history, waiting, viewer),
+    waiting: kept_waiting(history, waiting, viewer),
+    sealed: if releases(last, policy, viewer) { [] } else { held },
   }
+}
+
+// Which of the waiting events the viewer gets once this history has happened.
+spec fn let_through(history: [Event], waiting: [Int], viewer: Party) -> [Int] {
+  if is_engaged(history, viewer) { return waiting }
+  if has_declined(history, viewer) { [] } else { submissions_in(history, waiting) }
+}
+
+spec fn kept_waiting(history: [Event], waiting: [Int], viewer: Party) -> [Int] {
+  if is_engaged(history, viewer) { return [] }
+  if has_declined(history, viewer) { waiting } else { others_in(history, waiting) }
 }
 
 // What the last event adds to the waiting ones.
@@ -143,15 +138,45 @@ spec fn newly_waiting(history: [Event], sealed: [Int], policy: Policy, viewer: P
   require history.size > 0
 
   at = history.size - 1
-  if access_at(history, at, policy, viewer) != :when_engaged { return [] }
+  if access_at(history, at, policy, viewer) is not :unless_declined | :when_engaged { return [] }
   if releases(history[at], policy, viewer) { sealed + [at] } else { [at] }
+}
+
+// The events that were waiting before the last one, and what that adds.
+spec fn all_waiting(history: [Event], policy: Policy, viewer: Party) -> [Int] {
+  require history.size > 0
+
+  before = places_after(history[..history.size - 1], policy, viewer)
+  before.waiting + newly_waiting(history, before.sealed, policy, viewer)
+}
+
+// Submissions are held in the order of their recording, whichever reports are released among them.
+proof fn submissions_take_a_step(history: [Event], policy: Policy, viewer: Party) {
+  require history.size > 0
+
+  spec at = history.size - 1
+  spec before = places_after(history[..at], policy, viewer)
+  spec added = if access_at(history, at, policy, viewer) == :unless_declined { [at] } else { [] }
+  spec held = submissions_in(history[..at], before.waiting) + added
+  claim submissions_in(history, all_waiting(history, policy, viewer)) == held
+  claim submissions_in(history, places_after(history, policy, viewer).waiting)
+    == if has_declined(history, viewer) { held } else { [] }
+
+  prove submissions_in(history, before.waiting) == submissions_in(history[..at], before.waiting)
+  none_is_a_submission(history, before.sealed)
+  if has_declined(history, viewer) {
+    prove not is_engaged(history, viewer)
+    prove places_after(history, policy, viewer).waiting == all_waiting(history, policy, viewer)
+  } else {
+    none_is_a_submission(history, places_after(history, policy, viewer).waiting)
+  }
 }
 
 spec fn is_released(history: [Event], at: Int, policy: Policy, viewer: Party) -> Bool {
   require 0 <= at < history.size
 
   access = access_at(history, at, policy, viewer)
-  access == :when_engaged
+  access is :unless_declined | :when_engaged
     or (access == :after_release
       and any i in at + 1..history.size { releases(history[i], policy, viewer) })
 }
@@ -164,11 +189,8 @@ proof fn is_in_one_place(history: [Event], at: Int, policy: Policy, viewer: View
   spec is_seen = is_due(history, at, policy, viewer)
   spec is_free = is_released(history, at, policy, viewer.party)
   spec access = access_at(history, at, policy, viewer.party)
-  spec is_paper = history[at].kind == :submission
   claim places.shown.count_of(at) == Int(is_seen)
   claim places.waiting.count_of(at) == Int(is_free and not is_seen)
-  claim places.submissions.count_of(at) == Int(is_free and not is_seen and is_paper)
-  claim places.others.count_of(at) == Int(is_free and not is_seen and not is_paper)
   claim places.sealed.count_of(at) == Int(access == :after_release and not is_free)
 
   earlier = history[..history.size - 1]
@@ -184,10 +206,6 @@ proof fn only_shown_are_due(history: [Event], policy: Policy, viewer: Viewer) {
   }
 
   claim every at in places.waiting { not is_due(history, at, policy, viewer) } by {
-    is_in_one_place(history, at, policy, viewer)
-  }
-
-  claim every at in places.submissions { not is_due(history, at, policy, viewer) } by {
     is_in_one_place(history, at, policy, viewer)
   }
 

@@ -69,13 +69,9 @@ proof fn shown_keep_order(history: [Event], policy: Policy, viewer: Party) {
   spec places = places_after(history, policy, viewer)
   claim keeps_order(history, places.shown, viewer)
   claim every at in places.waiting { not involves_at(history, at, viewer) }
-  claim every at in places.submissions { not involves_at(history, at, viewer) }
-  claim every at in places.others { not involves_at(history, at, viewer) }
   claim every at in places.sealed { not involves_at(history, at, viewer) }
 
   if history.size > 0 {
-    earlier = history[..history.size - 1]
-    shown_keep_order(earlier, policy, viewer)
-    if viewer.role != :reviewer { only_reviewers_decline(earlier, viewer) }
+    shown_keep_order(history[..history.size - 1], policy, viewer)
   }
 }
