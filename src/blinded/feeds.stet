@@ -13,7 +13,7 @@ import ./statuses { Status, next_status, status_by, status_of }
 import ./viewers { Viewer, kept_after_recusal, kept_events, recuses }
 import ./visibility {
   access_at, as_redacted, gets_status, has_declined, invites, is_due, is_engaged, is_engaged_since,
-  is_withheld, may_see, releases, screening_of, settles_a_report, status_seen,
+  is_withheld, may_see, releases, screening_of, settles_a_report,
 }
 
 // The status is the whole history's, so it's only for a viewer who may see every submission,

@@ -370,9 +370,49 @@ pub proof fn pages_join_up(
   }
 }
 
-// A viewer who gets a status has the one by the events that they may see, in the order in which
-// they were recorded. Everyone's last activity is the greatest of those events' dates.
-pub proof fn a_page_says_where_the_paper_stands(
+// A history has one status, and a page has that or none. Nobody who is recused gets it. Every other
+// author and editor does, and a reviewer does just while they're engaged and are shown decisions.
+pub proof fn a_page_has_the_true_status_or_none(
+  history: [Event],
+  policy: Policy,
+  person: Person,
+  after: Marker?,
+  size: PageSize,
+) {
+  spec reviewer = Party { role: :reviewer, person }
+  spec is_following = is_engaged(history, reviewer) and policy.reviewers_see_decisions
+
+  claim if page(history, policy, person, after, size) returns shown {
+    gets_it = not shown.is_recused and (shown.role != :reviewer or is_following)
+    shown.status == if gets_it { status_by(history) } else { none }
+  }
+}
+
+// Whoever gets the status may see every event that it goes by.
+pub proof fn a_status_rests_on_nothing_hidden(
+  history: [Event],
+  policy: Policy,
+  person: Person,
+  after: Marker?,
+  size: PageSize,
+) {
+  claim if page(history, policy, person, after, size) returns shown
+      and shown.status is not none
+      and Viewer.find(history, person) is some(viewer) {
+    every at, event in history {
+      if event.kind is :submission | :revision | :decision(_) {
+        may_see(history, at, policy, viewer)
+      }
+    }
+  }
+
+  if Viewer.find(history, person) is some(viewer) and gets_status(history, policy, viewer) {
+    feeds.status_events_are_seen(history, policy, viewer)
+  }
+}
+
+// Everyone's last activity is the greatest date of the events that they may see.
+pub proof fn the_last_activity_is_the_latest_visible_date(
   history: [Event],
   policy: Policy,
   person: Person,
@@ -381,21 +421,15 @@ pub proof fn a_page_says_where_the_paper_stands(
 ) {
   claim if page(history, policy, person, after, size) returns shown
       and Viewer.find(history, person) is some(viewer) {
-    status = status_seen(history, history.size, policy, viewer)
-    shown.status == (if gets_status(history, policy, viewer) { status } else { none })
-      and (any at, event in history {
-        may_see(history, at, policy, viewer) and event.date == shown.last_activity
-      })
+    (any at, event in history {
+      may_see(history, at, policy, viewer) and event.date == shown.last_activity
+    })
       and every at, event in history {
         if may_see(history, at, policy, viewer) { event.date <= shown.last_activity }
       }
   }
 
   if Viewer.find(history, person) is some(viewer) {
-    if gets_status(history, policy, viewer) {
-      feeds.status_is_exact(history, history.size, policy, viewer)
-    }
-
     feeds.sources_are_exact(history, policy, viewer)
   }
 }

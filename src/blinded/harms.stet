@@ -545,34 +545,6 @@ spec fn is_conflict(event: Event, person: Person, role: Role) -> Bool {
   }
 }
 
-// An author or an editor who isn't recused is never left without the whole history's status.
-pub proof fn authors_and_editors_get_the_true_status(
-  history: [Event],
-  policy: Policy,
-  person: Person,
-  after: Marker?,
-  size: PageSize,
-) {
-  claim if page(history, policy, person, after, size) returns shown
-      and shown.role != :reviewer
-      and not shown.is_recused {
-    shown.status == status_by(history)
-  }
-}
-
-// Nobody is told a false status. If a page has one, it's that of the whole history.
-pub proof fn a_status_is_never_false(
-  history: [Event],
-  policy: Policy,
-  person: Person,
-  after: Marker?,
-  size: PageSize,
-) {
-  claim if page(history, policy, person, after, size) returns shown {
-    shown.status is none or shown.status == status_by(history)
-  }
-}
-
 // The top of a page betrays no verdict and no date that the viewer's own entries don't have.
 pub proof fn the_heading_tells_no_secret(
   history: [Event],
@@ -594,7 +566,6 @@ pub proof fn the_heading_tells_no_secret(
   }
 
   if Viewer.find(history, person) is some(viewer) and gets_status(history, policy, viewer) {
-    feeds.status_is_exact(history, history.size, policy, viewer)
     feeds.a_verdict_was_seen(history, history.size, policy, viewer)
   }
 }

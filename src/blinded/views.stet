@@ -15,7 +15,7 @@ import ./screenings { screens }
 import ./statuses { Status, status_by }
 import ./viewers { Viewer }
 import ./visibility {
-  as_redacted, gets_status, is_withheld, may_see, screening_of, settles_a_report, status_seen,
+  as_redacted, gets_status, is_engaged, is_withheld, may_see, screening_of, settles_a_report,
 }
 
 pub type PageSize = Int where it >= 1

@@ -4,7 +4,6 @@ import ./events { Event, Party }
 import ./policies { Access, Policy }
 import ./repeats { is_repeat }
 import ./screenings { screens }
-import ./statuses { Status, next_status }
 import ./viewers { Viewer, recuses }
 
 // Whether the viewer may see the event at this position.
@@ -34,19 +33,6 @@ internal spec fn gets_status(history: [Event], policy: Policy, viewer: Viewer) -
     and if viewer.party.role == :reviewer {
       policy.reviewers_see_decisions and is_engaged(history, viewer.party)
     }
-}
-
-// The status by those of the events before `end` that the viewer may see, in their recorded order.
-internal spec fn status_seen(
-  history: [Event],
-  end: Int,
-  policy: Policy,
-  viewer: Viewer,
-) -> Status? {
-  if not (0 < end <= history.size) { return none }
-  at = end - 1
-  before = status_seen(history, at, policy, viewer)
-  if may_see(history, at, policy, viewer) { next_status(before, history[at].kind) } else { before }
 }
 
 // Whether this is the screening that counts for a report that's due to the viewer.

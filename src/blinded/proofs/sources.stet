@@ -233,3 +233,16 @@ proof fn permitted_once(history: [Event], size: Int, at: Int, policy: Policy, vi
 
   if size > 0 { permitted_once(history, size - 1, at, policy, viewer) }
 }
+
+// The first event that names a person is always theirs to see.
+internal proof fn a_participant_sees_something(history: [Event], policy: Policy, viewer: Viewer) {
+  require Viewer.find(history, viewer.party.person) == viewer
+
+  claim visible(history, policy, viewer).size > 0
+
+  if not viewer.is_recused and history.find_where(e => e.involves(viewer.party)) is some(at) {
+    // It's due at once, so no screening comes in time to withhold it.
+    prove may_see(history, at, policy, viewer)
+    sources_are_exact(history, policy, viewer)
+  }
+}

@@ -1,4 +1,4 @@
-// Ties a viewer's status to the events that they may see.
+// A history has one status. These lemmas show that it tells nothing hidden to those who get it.
 part of feeds
 
 // The status that `seen_by` returns.
@@ -6,25 +6,28 @@ internal spec fn visible_status(history: [Event], policy: Policy, viewer: Viewer
   if gets_status(history, policy, viewer) { status_by(history) } else { none }
 }
 
-// Whoever gets a status may see every event that bears on it.
-internal proof fn status_is_exact(history: [Event], end: Int, policy: Policy, viewer: Viewer) {
-  require 0 <= end <= history.size, gets_status(history, policy, viewer)
+// Whoever gets the status may see every event that bears on it.
+internal proof fn status_events_are_seen(history: [Event], policy: Policy, viewer: Viewer) {
+  require gets_status(history, policy, viewer)
 
-  claim status_seen(history, end, policy, viewer) == status_by(history[..end])
-
-  if end > 0 { status_is_exact(history, end - 1, policy, viewer) }
+  claim every at, event in history {
+    if event.kind is :submission | :revision | :decision(_) { may_see(history, at, policy, viewer) }
+  }
 }
 
 // Any status but `under_review` comes from a decision that's among the viewer's events.
 internal proof fn a_verdict_was_seen(history: [Event], end: Int, policy: Policy, viewer: Viewer) {
-  spec status = status_seen(history, end, policy, viewer)
+  require 0 <= end <= history.size, gets_status(history, policy, viewer)
+
+  spec status = status_by(history[..end])
   claim status is none | some(:under_review)
     or any event in visible(history, policy, viewer) { next_status(none, event.kind) == status }
 
-  if 0 < end <= history.size {
+  if end > 0 {
     at = end - 1
     a_verdict_was_seen(history, at, policy, viewer)
-    if may_see(history, at, policy, viewer) {
+    if history[at].kind is :decision(_) {
+      status_events_are_seen(history, policy, viewer)
       sources_are_exact(history, policy, viewer)
       prove sources(history, policy, viewer).find(at) is some(i)
         and visible(history, policy, viewer)[i].kind == history[at].kind
@@ -47,17 +50,4 @@ proof fn status_ignores(history: [Event], gap: Int) {
 
   earlier = history[..history.size - 1]
   if gap < earlier.size { status_ignores(earlier, gap) }
-}
-
-// The first event that names a person is always theirs to see.
-internal proof fn a_participant_sees_something(history: [Event], policy: Policy, viewer: Viewer) {
-  require Viewer.find(history, viewer.party.person) == viewer
-
-  claim visible(history, policy, viewer).size > 0
-
-  if not viewer.is_recused and history.find_where(e => e.involves(viewer.party)) is some(at) {
-    // It's due at once, so no screening comes in time to withhold it.
-    prove may_see(history, at, policy, viewer)
-    sources_are_exact(history, policy, viewer)
-  }
 }
