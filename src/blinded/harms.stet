@@ -112,11 +112,7 @@ pub proof fn invitations_and_replies_tell_an_author_nothing(
   }
 
   if Viewer.find(history, person) is some(viewer) and viewer.party.role == :author {
-    prove every at in 0..history.size { arrives_alike(history, reworded, at, policy, viewer) } by {
-      feeds.screening_is_alike(history, reworded, at, policy, viewer)
-    }
-
-    twins_get_one_answer(history, reworded, policy, viewer, after, size)
+    unread_changes_are_ignored(history, reworded, policy, viewer, after, size)
   }
 }
 
@@ -148,11 +144,7 @@ pub proof fn a_screened_text_never_gets_out(
 
   if Viewer.find(history, person) is some(viewer) and holds_reports(policy, viewer.party.role) {
     prove screening_of(history, at, policy, viewer) is not none
-    prove every i in 0..history.size { arrives_alike(history, reworded, i, policy, viewer) } by {
-      feeds.screening_is_alike(history, reworded, i, policy, viewer)
-    }
-
-    twins_get_one_answer(history, reworded, policy, viewer, after, size)
+    unread_changes_are_ignored(history, reworded, policy, viewer, after, size)
   }
 }
 
@@ -177,11 +169,7 @@ pub proof fn a_stray_screening_tells_a_reviewer_nothing(
   }
 
   if Viewer.find(history, person) is some(viewer) and viewer.party.role == :reviewer {
-    prove every i in 0..history.size { arrives_alike(history, reworded, i, policy, viewer) } by {
-      feeds.screening_is_alike(history, reworded, i, policy, viewer)
-    }
-
-    twins_get_one_answer(history, reworded, policy, viewer, after, size)
+    unread_changes_are_ignored(history, reworded, policy, viewer, after, size)
   }
 }
 
@@ -277,11 +265,7 @@ pub proof fn ids_tell_only_editors_anything(
 
   if Viewer.find(history, person) is some(viewer)
       and (viewer.party.role != :editor or viewer.is_recused) {
-    prove every at in 0..history.size { arrives_alike(history, relabeled, at, policy, viewer) } by {
-      feeds.screening_is_alike(history, relabeled, at, policy, viewer)
-    }
-
-    twins_get_one_answer(history, relabeled, policy, viewer, after, size)
+    unread_changes_are_ignored(history, relabeled, policy, viewer, after, size)
   }
 }
 
@@ -303,11 +287,7 @@ pub proof fn decision_letters_tell_a_reviewer_nothing(
   }
 
   if Viewer.find(history, person) is some(viewer) and viewer.party.role == :reviewer {
-    prove every at in 0..history.size { arrives_alike(history, reworded, at, policy, viewer) } by {
-      feeds.screening_is_alike(history, reworded, at, policy, viewer)
-    }
-
-    twins_get_one_answer(history, reworded, policy, viewer, after, size)
+    unread_changes_are_ignored(history, reworded, policy, viewer, after, size)
   }
 }
 

@@ -1,5 +1,37 @@
 part of views
 
+// Any ids may change if the same events still match, and so may any text that the viewer doesn't
+// read.
+proof fn unread_changes_are_ignored(
+  one: [Event],
+  other: [Event],
+  policy: Policy,
+  viewer: Viewer,
+  after: Marker?,
+  size: PageSize,
+) {
+  spec person = viewer.party.person
+
+  require are_twins(one, other), Viewer.find(one, person) == viewer
+  require viewer.party.role != :editor or viewer.is_recused
+  require feeds.run_alike(one, other, viewer.party)
+  require every at in 0..one.size { feeds.match_alike(one, other, at) }
+  require every at in 0..one.size {
+    if may_see(one, at, policy, viewer) and not has_closed_text(one, at, policy, viewer.party) {
+      source = screening_of(one, at, policy, viewer) else at
+      one[source].text == other[source].text
+    }
+  }
+
+  claim answer(one, policy, person, after, size) == answer(other, policy, person, after, size)
+
+  prove every at in 0..one.size { arrives_alike(one, other, at, policy, viewer) } by {
+    feeds.screening_is_alike(one, other, at, policy, viewer)
+  }
+
+  twins_get_one_answer(one, other, policy, viewer, after, size)
+}
+
 // Histories that differ only in texts and ids give one answer, if each event reaches the viewer
 // reading the same.
 proof fn twins_get_one_answer(
