@@ -163,12 +163,18 @@ A moment has always passed under `at_once`, and never under `hidden`. Under `aft
 passes at the next decision, and for reviewers only if `reviewers_see_decisions` is true.
 
 ## What's proved
-These hold for every call of `page`, which never panics or hangs. src/blinded/guarantees.stet and
-harms.stet state most of them. An "answer" is the page or the refusal that a viewer gets. A viewer is
-an author, a reviewer or an editor by their first role, and keeps it whatever they're named as later.
+The compiler proves the statements below for every call of `page`, which never panics or hangs. An
+"answer" is the page or the refusal that a viewer gets. A viewer is an author, a reviewer or an editor
+by their first role, and keeps it whatever they're named as later.
 
-**Who sees what,** for a viewer who isn't recused
-- It follows the table above, under every policy, less other people's repeats and the reports that
+Each heading links to its claims, which are the same statements in a form that the compiler checks.
+Each of those files begins with any claims that are independent of the library's rules, since they
+speak only of the history, the policy and the page. The rest use the library's own definitions, and
+are only as right as those are.
+
+### [Who sees what](src/blinded/claims/who_sees_what.stet)
+These hold for a viewer who isn't recused.
+- Their view follows the table above, under every policy, less other people's repeats and the reports that
   were withheld in time. A viewer gets one entry for each event that they may see, even if two are
   alike, and no others.
 - Authors and reviewers get no comments, recusals, assignments, redactions or withholdings, except
@@ -177,7 +183,10 @@ an author, a reviewer or an editor by their first role, and keeps it whatever th
   `coauthor` events, nor decisions if the policy hides them.
 - An editor gets the whole history, in order and as written.
 
-**Hidden things leave no trace**
+For any viewer, every text that's shown is its event's own, unless it's that of a report that was
+redacted in time.
+
+### [Hidden things leave no trace](src/blinded/claims/hidden_things.stet)
 - Removing an event that a viewer may not see doesn't change their answer. The one exception is the
   redaction or withholding that settled what they get of a report. A report and its repeats count as
   one, here and under "Screening".
@@ -192,7 +201,8 @@ an author, a reviewer or an editor by their first role, and keeps it whatever th
 - Only an editor who isn't recused gets ids and warnings: every id, and just the warnings above.
   Anyone else's answer is the same whichever ids were chosen, so long as the same ones match.
 
-**Names,** in an entry's `by` and `to`. A text may still hold one.
+### [Names](src/blinded/claims/names.stet)
+These are about the names in an entry's `by` and `to`. A text may still hold one.
 - Where an entry mentions someone as a reviewer, authors and other reviewers don't get the name.
   Where it mentions someone as an author, reviewers don't. Where it mentions someone as an editor,
   neither does under `editors_are_named: false`.
@@ -201,7 +211,7 @@ an author, a reviewer or an editor by their first role, and keeps it whatever th
 - In one view, each hidden person has one stand-in for each role, and shares it with nobody. So a
   viewer can tell when two entries are by the same reviewer.
 
-**Screening**
+### [Screening](src/blinded/claims/screening.stet)
 - If a report is redacted or withheld before it reaches a viewer, their answer is just what it would
   be had the report been written that way with no id, or never written.
 - If the policy holds a report from a viewer until a decision, and it's screened before one, nothing
@@ -210,26 +220,26 @@ an author, a reviewer or an editor by their first role, and keeps it whatever th
 - No reviewer's answer depends on the text of a screening that applies to no report.
 - A reviewer who isn't recused keeps their own reports as written. Authors who aren't recused all get
   the same reports, with the same texts.
-- Every text that's shown is its event's own, unless it's that of a report that was redacted in time.
 
-**Recusal**
+### [Recusal](src/blinded/claims/recusal.stet)
 - A person is recused just when the rule above says so. They then get only their own events and the
   one that recused them, with "You" for themselves and stand-ins for everyone else.
 - After that, no later event or change of policy alters their answers, and their earlier markers are
   refused.
 - A recusal in the role of reviewer or editor, even their own, doesn't change an author's answer.
 
-**Paging,** under one policy, unless the viewer is recused in between
+### [Paging](src/blinded/claims/paging.stet)
+These hold under one policy, unless the viewer is recused between the two calls.
 - A page's marker is accepted later, and goes on with no gap or repeat. It reads back from its text.
 - New events, screening included, don't change a viewer's earlier entries.
 
-**Where the paper stands**
+### [Where the paper stands](src/blinded/claims/standing.stet)
 - Who gets a status follows the rules above, and any status is the one that the whole history gives.
 - The status and the last activity go by just the events that the viewer may see. They're the same on
   all of that viewer's pages, even an empty one.
 - The date is that of one of their entries. Any status but `under_review` is the verdict of one.
 
-### Where the proofs stop
+## Where the proofs stop
 - **What's proved of a reviewer's view is about those whose first role is reviewer.** Rule 2 in
   NOTES.md says what an editor who goes on to review gets.
 - **Names are hidden by role, and not by person.** If the editor Ed is later added as a co-author, his

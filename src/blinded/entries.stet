@@ -39,7 +39,7 @@ internal fn knows_names(viewer: Viewer, role: Role, policy: Policy) -> Bool {
   claim if viewer.party.role == :author and role == :reviewer { not result }
   claim if viewer.party.role == :reviewer and role != :editor { not result }
 
-  // The guarantees are stated through this function, so every other answer is settled too.
+  // The claims about `page` are stated through this function, so every other answer is settled too.
   claim result
     == (not viewer.is_recused and match (viewer.party.role, role) {
       (:editor, _) | (:author, :author) => true

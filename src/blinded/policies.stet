@@ -55,7 +55,7 @@ internal fn Policy.access(self, viewer: Party, event: Event) -> Access {
 
   claim if not is_bystander { result == :direct }
 
-  // The guarantees are stated through this function, so every other answer is settled too.
+  // The claims about `page` are stated through this function, so every other answer is settled too.
   claim if is_bystander { result == bystander_access(self, viewer.role, event.kind) }
 
   if viewer.role == :editor or event.involves(viewer) { return :direct }

@@ -1,5 +1,6 @@
 // The library's one call, `page`, which shows a person their own view of a submission's history.
-part guarantees, harms, proofs/views
+part claims/common, claims/who_sees_what, claims/hidden_things, claims/names, claims/screening
+part claims/recusal, claims/paging, claims/standing, proofs/views
 
 import json { Json }
 import time
@@ -10,7 +11,7 @@ import ./feeds { are_twins, seen_by, sources, visible, visible_status }
 import ./markers { Marker }
 import ./policies { Policy }
 import ./proofs/swaps { Swap }
-import ./repeats { are_copies, is_repeat, has_repeats }
+import ./repeats { are_copies, has_repeats, is_repeat }
 import ./screenings { screens }
 import ./statuses { Status, status_by }
 import ./viewers { Viewer }
