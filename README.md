@@ -1,16 +1,29 @@
 # Blinded review history views
 
-A Stet library that shows each author, reviewer and editor their own view of a journal submission's
-history, a page at a time, and a small command that prints such a view from a file. A view's
-numbers, totals, stand-in names, page markers, status and last activity are made from that view's
-events alone, so they give away nothing that's hidden.
+This is a Stet library for developers of journal software. It shows each author, reviewer and editor
+of a submitted paper their own view of its history: the invitations, reports, private comments,
+revisions and decisions that they may see. A small command prints such a view from a file.
+
+A journal's editors ask reviewers to judge a paper. The review is **blinded**, which means that the
+authors and the reviewers mustn't learn each other's names. So where a view mentions someone whose
+name is hidden, it gives a **stand-in**, which is a label such as "Reviewer 1". A **recusal** is a
+person's stepping aside over a conflict of interest, as when an editor joins an author's department.
+Someone who is recused learns nothing further about the review.
+
+The library takes the history, the journal's **policy** on what to show, and the person who is
+asking. It returns a page of that person's view, with a **marker** for fetching the next page. The
+view's numbers, totals, stand-ins, markers, status and last activity are made from its own events
+alone, so they give away nothing that's hidden. Even "Reviewer 3" could betray that two others had
+been invited.
 
 ## The command
+Run these from the project's top folder. They build the command, and print the first three entries
+of the author Ann's view of a sample history.
 
     stet build
     tmp/main examples/crows.json Ann --size 3
 
-prints this. Ann's "Reviewer 1" was the third person invited.
+The second prints this. Ann's "Reviewer 1" was the third person invited.
 
     Author's view, 6 events
     Under review, last activity 2027-03-15
@@ -22,15 +35,78 @@ prints this. Ann's "Reviewer 1" was the third person invited.
        | Please add a second site.
     More with --after after-3
 
-Try `Ravi` (a reviewer), `Eve` (an editor) or `Ed` (who recused). `--after MARKER` continues, `--json`
-prints JSON, and with no `--size` the whole view is printed. It exits with 1 for an outsider or a
-stale marker, 2 for a bad file or option, and 3 if output was lost. The command is for people who
-may read the whole file, so its complaints about a damaged one aren't blinded. It refuses a file with
-an unknown or repeated field.
+In place of `Ann`, try the reviewer `Ravi`, the editor `Eve`, or `Ed`, an editor who recused. Add
+`--after after-3` to go on from that marker, or `--json` to get the page as JSON. With no `--size`,
+the command prints the whole view.
+
+It exits with 1 if the history doesn't name the person or the marker doesn't fit their view, with 2
+for a bad file or option, and with 3 if output was lost. The command is for people who may read the
+whole file, so its complaints about a damaged one aren't blinded.
+
+### Writing a history file
+A history file is a JSON object for one paper. Its `events` are a list, oldest first, and it may also
+have a `policy`. In this one, Ravi signs his report, and Eve removes the signature before she decides.
+
+```json
+{
+  "policy": {"editors_are_named": false},
+  "events": [
+    {"date": "2027-01-04", "kind": "submission", "by": {"role": "author", "person": "Ann"},
+     "text": "Crows"},
+    {"date": "2027-01-05", "kind": "invitation", "by": {"role": "editor", "person": "Eve"},
+     "to": {"role": "reviewer", "person": "Ravi"}},
+    {"date": "2027-01-06", "kind": "acceptance", "by": {"role": "reviewer", "person": "Ravi"}},
+    {"date": "2027-01-20", "kind": "report", "by": {"role": "reviewer", "person": "Ravi"},
+     "report_id": "r1", "text": "Sound. Ravi"},
+    {"date": "2027-01-21", "kind": "redaction", "by": {"role": "editor", "person": "Eve"},
+     "to": {"role": "reviewer", "person": "Ravi"}, "report_id": "r1", "text": "Sound."},
+    {"date": "2027-01-22", "kind": {"decision": "accept"}, "by": {"role": "editor", "person": "Eve"}}
+  ]
+}
+```
+
+If you save that as tmp/history.json, `tmp/main tmp/history.json Ann` prints this.
+
+```text
+Author's view, 3 events
+Accepted, last activity 2027-01-22
+1. 2027-01-04 You submitted the paper
+   | Crows
+2. 2027-01-20 Reviewer 1 reported
+   | Sound.
+3. 2027-01-22 Editor 1 decided: accept
+```
+
+Every event needs the first three of these fields.
+
+| Field | What to write |
+|-|-|
+| `date` | Give the day as year, month and day, as in `"2027-01-04"`. |
+| `kind` | Give a kind from the table under "Who sees what", such as `"report"`. A decision holds its verdict, as in `{"decision": "revise"}`. |
+| `by` | Say who acted. The `role` is `author`, `reviewer` or `editor`, and the `person` is the journal's identifier for them, which can't be empty. |
+| `to` | Say whom it's to, in the same form, if that table gives the kind a second role. A comment with no `to` is for the editors. |
+| `text` | Give the event's words, if it has any. |
+| `report_id` | Give the journal's identifier for a report, which can't be empty. A report may have one, a redaction or a withholding must, and no other kind may. |
+
+The policy has these settings, and any that you leave out has its default. The first three are
+timings. A timing is `hidden`, `at_once` or `after_decision`, which means with the next decision that
+the viewer sees.
+
+| Setting | Default | What it decides |
+|-|-|-|
+| `invitations_to_authors` | `"hidden"` | It says when authors see invitations and the replies to them. |
+| `reports_to_authors` | `"after_decision"` | It says when authors see reports. |
+| `reports_to_other_reviewers` | `"after_decision"` | It says when reviewers see each other's reports. |
+| `reviewers_see_decisions` | `true` | It says whether reviewers see decisions. |
+| `reviewers_read_decision_letters` | `false` | It says whether they get a decision's text as well. |
+| `editors_are_named` | `true` | It says whether authors and reviewers get the editors' names. |
+
+The command refuses a file that has an unknown or repeated field.
 
 ## The library
 
-Copy src/blinded/ into your program. It does no input or output.
+Copy src/blinded/ into your program, and call `views.page` with the history, the policy and the
+person. The library does no input or output. Its events and policy have the same fields as the file.
 
 ```stet
 import time
@@ -56,26 +132,31 @@ test "a reviewer pages through their view" {
 }
 ```
 
-A page has 20 entries unless you ask for another `size`.
-`page` fails with `not_a_participant` or `stale_marker`. A marker is sent as text with `"{marker}"`,
-and read back with `Marker.parse`. The last page's marker later finds whatever is new.
+A page has up to 20 entries unless you ask for another `size`. The call fails with
+`not_a_participant` if no event names the person, and with `stale_marker` if the marker doesn't fit
+their view. Turn a marker into text with `"{marker}"`, and read it back with `Marker.parse`. The last
+page's marker later finds whatever is new.
 
-Your software has to:
-- sign the person in, and give each person one identifier, always spelled the same way
-- record only true events, oldest first, never change them, and pass the current history each time
-- check a person's role before recording it, and refuse an editor's or a reviewer's acts once they've
-  recused
-- check texts for names (see "Where the proofs stop"), and give each new report a new `report_id` if
-  editors are to screen it. A retry keeps its id.
-- keep a screened paper under one policy
-- read a policy with `json.decode_strict`, since `json.decode` skips a misspelled rule, and the
-  default may show what the rule meant to hide
-- start paging again if it changes the policy, since an old marker isn't refused, and may then skip
-  or repeat entries
+### What the journal's software has to do
+- Sign the person in, and give each person one identifier that's always spelled the same way.
+- Record only true events, oldest first, never change them, and pass the current history each time.
+- Check a person's role before recording it, and refuse an editor's or a reviewer's acts once they've
+  recused.
+- Check texts for names, since the library doesn't (see "Where the proofs stop").
+- Give each new report a new `report_id`, if editors are to redact or withhold reports. A retry keeps
+  its id.
+- Keep a paper under one policy once any of its reports has been redacted or withheld.
+- Read a policy with `json.decode_strict`, since `json.decode` skips a misspelled rule, and the
+  default may show what the rule meant to hide.
+- Start paging again after a change of policy, since an old marker isn't refused, and may then skip
+  or repeat entries.
+
+## The rules
 
 ### Who sees what
 The first event that names a person gives them their role. Editors see every event, and everyone
-sees those that are `by` or `to` them in that role. For the rest:
+sees those that are `by` or `to` them in that role. This table gives the roles that each kind of event
+takes, and says which of the other events authors and reviewers see, or which setting decides it.
 
 | Kind | `by`, `to` | Authors | Reviewers |
 |-|-|-|-|
@@ -91,9 +172,9 @@ sees those that are `by` or `to` them in that role. For the rest:
 | `decision` (`accept`, `revise` or `reject`) | editor | yes | `reviewers_see_decisions`*, with text if `reviewers_read_decision_letters` |
 | `recusal` | the person who steps aside | no | no |
 
-\* Only once they've accepted, when they catch up. After a `decline` they keep what they had, and get
-no more of these unless they accept again. An `acceptance` needs no invitation, so your software
-decides which to record.
+\* A reviewer gets these only once they've accepted, and then catches up with the earlier ones. After
+a `decline` they keep what they had, and get no more of these unless they accept again. An
+`acceptance` needs no invitation, so your software decides which to record.
 
 † A submission that's recorded after their `decline`, with no invitation or acceptance in between, is
 held until the next of those. It joins their view straight after that invitation, or in its recorded
@@ -101,17 +182,14 @@ place among the events that they catch up with. A report that's held for a decis
 just before that decision. So a held submission comes before a report that a later decision releases,
 even if the report was recorded first.
 
-A comment to one author, or from one, is hidden from the other authors.
-
-The policy's three timings are each `hidden`, `at_once` or `after_decision`, which means with the next
-decision that the viewer sees. By default invitations are hidden, reports come after a decision,
-`reviewers_see_decisions` and `editors_are_named` are true, and `reviewers_read_decision_letters` is
-false. An event that was held back joins the end of the view, with its own date.
+An event that was held back joins the end of the view, with its own date. A comment to one author, or
+from one, is hidden from the other authors.
 
 Editors see everyone's names, and authors see each other's. Anyone whose name is hidden gets a
 stand-in, numbered in the order that this viewer first sees them.
 
-**A recused person** keeps only the events that were by or to them, and the one that recused them,
+### Recusal
+A recused person keeps only the events that were by or to them, and the one that recused them,
 with stand-ins for everyone else. Their earlier markers are refused, and nothing undoes a recusal.
 An editor or a reviewer is recused by their recusal in any role, or by being named as an author. An
 author is recused only by their recusal in the role of author. One that they make as a reviewer or
@@ -132,14 +210,15 @@ whatever their dates, and even if a reviewer caught up with them in another orde
 | `decision` | `awaiting_revision`, `accepted` or `rejected`, by its verdict |
 | `revision` | `under_review`, unless it's `accepted` or `rejected`, which stays |
 
-With none of these nobody has a status. Where there's none, JSON leaves it out, and the command prints
-only `Last activity 2027-01-05`.
+If the history has none of these, nobody has a status. Where there's none, JSON leaves it out, and the
+command prints only `Last activity 2027-01-05`.
 
 ### Screening a report
-A report may have a `report_id`. A `redaction` or a `withholding` must have one, and applies to every
-earlier report with that id by the reviewer whom it's `to`, even if either person has recused. A
-redaction's text replaces the report's. A withholding keeps the report back, and its text says why.
-If it applies to no report, the reviewer gets its entry with no text, recused or not.
+An editor **screens** a report, such as one that's signed or rude, with a `redaction` or a
+`withholding`. A redaction's text replaces the report's. A withholding keeps the report back, and its
+text says why. Either applies to every earlier report with its `report_id` by the reviewer whom it's
+`to`, even if that reviewer or the editor has recused. If it applies to no report, the reviewer gets
+its entry with no text, recused or not.
 
 Editors and the report's writer keep it as written. For anyone else, what counts is the last of these
 events before the report would join their view. A later one changes nothing for them, though it still
@@ -153,14 +232,15 @@ Only an editor who isn't recused gets `report_id` in an entry, and a `warning` w
 command prints them after the action, as in `You withheld a report by Ravi (reviewer) [r9] (no such
 report)`, and JSON leaves out either where there's none.
 
-| `warning` | Judged from earlier events alone |
+| `warning` | What it means, going by the policy and the earlier events alone |
 |-|-|
 | `no_such_report` | It applies to no report. |
 | `too_late_for_authors` | The authors' moment has passed for a report that it applies to, even if that report was withheld then. |
 | `too_late_for_reviewers` | Neither of those applies, and the other reviewers' moment has passed for such a report, whether or not any has accepted. |
 
-A moment has always passed under `at_once`, and never under `hidden`. Under `after_decision` it
-passes at the next decision, and for reviewers only if `reviewers_see_decisions` is true.
+A report's moment is the time for it to go out. That has always passed under `at_once`, and never
+under `hidden`. Under `after_decision` it passes at the next decision, and for reviewers only if
+`reviewers_see_decisions` is true.
 
 ## What's proved
 The compiler proves the statements below for every call of `page`, which never panics or hangs. An
@@ -174,9 +254,9 @@ are only as right as those are.
 
 ### [Who sees what](src/blinded/claims/who_sees_what.stet)
 These hold for a viewer who isn't recused.
-- Their view follows the table above, under every policy, less other people's repeats and the reports that
-  were withheld in time. A viewer gets one entry for each event that they may see, even if two are
-  alike, and no others.
+- Their view follows the table above, under every policy, less other people's repeats and the
+  reports that were withheld in time. They get one entry for each event that they may see, even if
+  two are alike, and no others.
 - Authors and reviewers get no comments, recusals, assignments, redactions or withholdings, except
   those by or to them.
 - Of other people's events, a reviewer gets only submissions until they accept. They never get
@@ -240,8 +320,9 @@ These hold under one policy, unless the viewer is recused between the two calls.
 - The date is that of one of their entries. Any status but `under_review` is the verdict of one.
 
 ## Where the proofs stop
-- **What's proved of a reviewer's view is about those whose first role is reviewer.** Rule 2 in
-  NOTES.md says what an editor who goes on to review gets.
+- **What's proved of a reviewer's view is about those whose first role is reviewer.** Someone who is
+  first named as an editor, even by one comment, keeps an editor's view, with all the names, if they
+  go on to review.
 - **Names are hidden by role, and not by person.** If the editor Ed is later added as a co-author, his
   reviewers still read "Ed (editor) invited You", though what he does as an author is by a stand-in.
   Likewise authors get the name of a reviewer who also acts as an editor or becomes their co-author,
@@ -273,11 +354,13 @@ These hold under one policy, unless the viewer is recused between the two calls.
   redaction costs as much as if each report that it applies to had been written with its text.
 
 ## What's only tested
-The order in which held-back events join a view is compared with a separate model, on generated
-histories. The policy's defaults, which roles each kind of event takes, JSON and the command have
-tests of their own, including histories of over 200,000 events, with screenings, repeats and declines.
+The order in which held-back events join a view isn't proved. Tests compare it with a separate model,
+on generated histories. The policy's defaults, the roles that each kind of event takes, the JSON and
+the command are only tested too. The scripts in test/ run the command on histories of over 200,000
+events, with screenings, repeats and declines. Run `stet prove` to check the proofs, and
+`stet test --scripts` to run the tests.
 
 ## What's checked at run time
-An event's `by`, `to` and `report_id` are checked against its kind when it's made or read. So is that
-an identifier isn't empty, and that a page size is at least 1. JSON that breaks one of these is
-refused, and code that does panics.
+An event's `by`, `to` and `report_id` are checked against its kind when it's made or read. The library
+also checks that an identifier isn't empty, and that a page size is at least 1. JSON that breaks one
+of these rules is refused, and code that breaks one panics.

@@ -1,4 +1,5 @@
-// The claims behind "Hidden things leave no trace" in README.md.
+// The claims behind "Hidden things leave no trace" in README.md. One of `page`'s own says which ids
+// and warnings an editor gets.
 part of views
 
 // INDEPENDENT OF THE LIBRARY'S RULES
