@@ -84,8 +84,6 @@ proof fn turns_sort_out(history: [Event], waiting: [Int], submissions: [HeldSubm
   if submissions.last() is some(last) {
     turns_sort_out(history, waiting[..last.waiting_ahead], submissions[..submissions.size - 1])
     none_is_a_submission(history, waiting[last.waiting_ahead..])
-  } else {
-    none_is_a_submission(history, waiting)
   }
 }
 
@@ -98,15 +96,6 @@ proof fn turn_is_next(history: [Event], waiting: [Int], submissions: [HeldSubmis
   claim in_turn(waiting, submissions) == earlier + waiting[done..]
   claim all_screened(history, in_turn(waiting, submissions))
     == all_screened(history, earlier) + all_screened(history, waiting[done..])
-
-  screened_in_parts(history, earlier, waiting[done..])
-}
-
-proof fn screened_in_parts(history: [Event], first: [Int], rest: [Int]) {
-  claim all_screened(history, first + rest)
-    == all_screened(history, first) + all_screened(history, rest)
-
-  if rest.size > 0 { screened_in_parts(history, first, rest[..rest.size - 1]) }
 }
 
 // Once an event is due it stays so, and no later screening counts for it.

@@ -20,7 +20,6 @@ internal proof fn hidden_event_is_ignored(
     kept_ignores(history, at, viewer.party)
   } else {
     if gets_status(history, policy, viewer) { status_ignores(history, at) }
-    prove is_idle(history, at, policy, viewer.party)
     stance_ignores(history, at, viewer.party)
     places_ignore(history, at, policy, viewer.party)
     only_shown_are_due(history, policy, viewer)
@@ -109,7 +108,6 @@ proof fn places_ignore(history: [Event], gap: Int, policy: Policy, viewer: Party
 
   earlier = history[..history.size - 1]
   if gap < earlier.size {
-    idle_before(history, gap, policy, viewer)
     places_ignore(earlier, gap, policy, viewer)
     step_ignores(history, gap, policy, viewer)
   } else {
@@ -164,12 +162,6 @@ proof fn step_ignores(history: [Event], gap: Int, policy: Policy, viewer: Party)
     prove let_through(purged, purged_waiting, viewer)
       == all_moved(let_through(history, waiting, viewer), gap)
   }
-}
-
-proof fn idle_before(history: [Event], gap: Int, policy: Policy, viewer: Party) {
-  require is_idle(history, gap, policy, viewer), gap < history.size - 1
-
-  claim is_idle(history[..history.size - 1], gap, policy, viewer)
 }
 
 proof fn last_access_ignores(history: [Event], gap: Int, policy: Policy, viewer: Party) {

@@ -164,12 +164,6 @@ proof fn submissions_take_a_step(history: [Event], policy: Policy, viewer: Party
 
   prove submissions_in(history, before.waiting) == submissions_in(history[..at], before.waiting)
   none_is_a_submission(history, before.sealed)
-  if has_declined(history, viewer) {
-    prove not is_engaged(history, viewer)
-    prove places_after(history, policy, viewer).waiting == all_waiting(history, policy, viewer)
-  } else {
-    none_is_a_submission(history, places_after(history, policy, viewer).waiting)
-  }
 }
 
 spec fn is_released(history: [Event], at: Int, policy: Policy, viewer: Party) -> Bool {

@@ -56,6 +56,8 @@ proof fn twins_get_one_answer(
   feeds.sources_are_alike(one, other, policy, viewer)
   feeds.sources_are_exact(one, policy, viewer)
   feeds.sources_are_exact(other, policy, viewer)
+
+  // In both histories, the viewer's own events are enough to tell which screenings are stray.
   feeds.strays_are_exact(one, policy, viewer)
   feeds.strays_are_exact(other, policy, viewer)
   entries.blind_ignores_ids_and_closed_texts(
