@@ -71,6 +71,7 @@ type Feed {
 // If the viewer catches up with everything at once, this comes after that many of `waiting`.
 data HeldSubmission { at: Int, waiting_ahead: Int }
 
+// This runs for every event, so its steps are inline.
 fn Feed.add(edit self, history: [Event], at: Int, policy: Policy, viewer: Viewer) {
   from history
 
@@ -90,7 +91,9 @@ fn Feed.add(edit self, history: [Event], at: Int, policy: Policy, viewer: Viewer
     == places_after(history[..at], policy, viewer.party).waiting
       + newly_waiting(history[..at + 1], old @sealed, policy, viewer.party)
 
-  if event.involves(viewer.party) { @stance = stance_after(@stance, event.kind) }
+  if event.kind is :invitation | :acceptance | :decline and event.involves(viewer.party) {
+    @stance = stance_after(@stance, event.kind)
+  }
 
   match @stance {
     :declined => {}
@@ -101,7 +104,13 @@ fn Feed.add(edit self, history: [Event], at: Int, policy: Policy, viewer: Viewer
 
 // Moves on to the event at this position, and returns when the viewer is to get it. Editors get
 // every report, and a writer gets their own. Nobody else gets a repeat.
-fn Feed.next_access(edit self, history: [Event], at: Int, policy: Policy, viewer: Party) -> Access {
+inline fn Feed.next_access(
+  edit self,
+  history: [Event],
+  at: Int,
+  policy: Policy,
+  viewer: Party,
+) -> Access {
   from history
 
   proved require 0 <= at < history.size, viewer.role == :editor or @repeats.covers(history[..at])
@@ -117,7 +126,7 @@ fn Feed.next_access(edit self, history: [Event], at: Int, policy: Policy, viewer
   policy.access(viewer, event)
 }
 
-fn Feed.route(edit self, history: [Event], at: Int, access: Access) {
+inline fn Feed.route(edit self, history: [Event], at: Int, access: Access) {
   proved require 0 <= at < history.size
 
   match access {
@@ -133,7 +142,7 @@ fn Feed.route(edit self, history: [Event], at: Int, access: Access) {
 }
 
 // Someone who is invited needs the paper in order to answer. The other events go on waiting.
-fn Feed.show_submissions(edit self, history: [Event]) {
+inline fn Feed.show_submissions(edit self, history: [Event]) {
   proved require is_sorted_out(history, @waiting, @submissions)
 
   spec held = in_turn(old @waiting, old @submissions)
@@ -151,7 +160,7 @@ fn Feed.show_submissions(edit self, history: [Event]) {
 }
 
 // Shows the waiting events, with each held submission in its place among them.
-fn Feed.catch_up(edit self, history: [Event]) {
+inline fn Feed.catch_up(edit self, history: [Event]) {
   proved require @screenings.covers(history), is_sorted_out(history, @waiting, @submissions)
 
   claim @shown == (old @shown) + all_screened(history, in_turn(old @waiting, old @submissions))

@@ -20,7 +20,7 @@ internal fn RepeatFinder.new() -> RepeatFinder {
 }
 
 // Moves on to the event at this position, and returns whether it's a repeat.
-internal fn RepeatFinder.next_is_repeat(edit self, history: [Event], at: Int) -> Bool {
+internal inline fn RepeatFinder.next_is_repeat(edit self, history: [Event], at: Int) -> Bool {
   from history
 
   proved require 0 <= at < history.size, @covers(history[..at])
