@@ -63,6 +63,7 @@ internal fn blind(visible: [Event], policy: Policy, viewer: Viewer) -> List<Entr
   gets_ids = viewer.party.role == :editor and not viewer.is_recused
   var cast = Cast {}, warning_finder = WarningFinder(), text_finder = ClosedTextFinder()
   var entries = List<Entry>()
+  entries.reserve(visible.size)
   for at, event in visible {
     invariant entries.size == at
     invariant every i, entry in entries { is_entry_for(entry, visible, i, policy, viewer) }
